@@ -1,0 +1,26 @@
+# Notes
+
+## Open questions
+- **Does a translation count again if a rewrite is undone?** Here it does. It's tied to the exact words that its translator saw, so putting those words back restores it. Any other change, even a comma, outdates it.
+- **Is a screen held back if a close fallback covers it?** Here it is. A screen that Canadian French readers get in French is held back in Canadian French. A missing French message counts each of its screens once, however many languages fall back on French.
+- **Who may read the wording?** It may be unreleased, so people join by invitation alone. Everyone who has been invited reads all of it, and a server holds one product.
+
+## Rules that must always hold
+1. A previewed screen never mixes languages.
+2. A screen is previewed in the first language along the chain that covers all of it.
+3. A fallback chain never loops, and always ends with the original.
+4. A translation counts only for the original wording that its translator saw.
+5. A translation that's saved from an old screen, after a rewrite, never passes as current.
+6. Missing translations are ranked by how many screens they hold back.
+7. Only a language's translators write in it, and each under their own name.
+8. Only developers change messages, screens, languages and who translates them.
+9. A visitor sees nothing, and only developers see email addresses.
+
+| Who | May |
+|-|-|
+| A visitor | Sign in, accept an invitation, or reset a password |
+| A translator | Read every message, preview and ranking, and translate into the languages that they've been given |
+| A developer | Also change messages, screens and languages, give anyone a language, and invite or disable translators |
+| An admin | Also give roles, and disable anyone else |
+
+## Other rules
