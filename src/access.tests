@@ -5,30 +5,24 @@ import ./account { joined, signed_in }
 import ./main { play }
 import ./people { invited }
 
-// This fails if a user can see or change what's another's, or use what's only for staff. It finds
-// each export by itself, so keep it when you replace the example. If the app is meant to share
-// something, list that here.
-test "each route keeps users apart" with scenarios {
+// The team shares one product, so this is a test of roles. It finds each export by itself, and
+// fails if someone can use one that's above their role.
+test "each route refuses the roles that may not use it" with scenarios {
   set_time_limit(5m)
-  access_test.run(play, set_up_users, [
-    :shared("/_calls/account/join"),
-    :shared("/_calls/reset/*"),
-    :shared("/_calls/messages/list"),
-  ])
+  access_test.run(play, set_up_users, [:shared("/*")])
 }
 
-// The test above lets a `:shared` route send anything. This one plays a scene twice, changing only
-// a secret, and fails if any route then sends an outsider something different. Copy it for each
-// thing that your app hides, such as a private title or a bid.
-test "only staff can tell what a member's email address is" with scenarios {
+// This plays a scene twice, changing only an address, and fails if any route then sends an outsider
+// something different.
+test "only developers can tell what a member's email address is" with scenarios {
   set_time_limit(5m)
   two_worlds.run(play, worlds => {
     (admin, (bo, _)) = (signed_in("admin"), invited("bo"))
     _ = worlds.secretly_either(
       owner: admin,
       outsiders: [bo, anonymous()],
-      () => admin.post_call(Server.people.invite("Ann", "ann@example.com", :member)),
-      () => admin.post_call(Server.people.invite("Ann", "amy@example.com", :member)),
+      () => admin.post_call(Server.people.invite("Ann", "ann@example.com", :translator)),
+      () => admin.post_call(Server.people.invite("Ann", "amy@example.com", :translator)),
     )
   })
 }
@@ -39,18 +33,30 @@ const only_for_admins = """
   /_calls/people/set_disabled
   """
 
-// This is called for each of two users, on one server. If the test can't make an export work, it
-// prints a line to add here, and a release waits for that.
+const only_for_developers = """
+  /_calls/* except /_calls/account/* /_calls/reset/* /_calls/session /_calls/sign_out
+  /_calls/messages/list
+  """
+
+const only_for_the_team = """
+  /_calls/* except /_calls/account/join /_calls/account/sign_in /_calls/reset/* /_calls/session
+  /_calls/sign_out
+  """
+
+// This is called twice on one server, with a different name each time.
 fn set_up_users(name: Str) -> Customer {
-  (user, signed_out, admin) = (joined(name), joined("old-{name}"), signed_in("admin"))
+  (translator, signed_out, admin) = (joined(name), joined("old-{name}"), signed_in("admin"))
   expect signed_out.post("/_calls/sign_out", "").status() == 204
-  ((clerk, _), (leaver, leaver_id)) =
-    (invited("clerk-{name}", :staff), invited("left-{name}", :staff))
+  (developer, _) = invited("dev-{name}", :developer)
+  (leaver, leaver_id) = invited("left-{name}", :developer)
+  admin.send(Server.people.set_disabled(leaver_id, true))
   Customer {
-    people: [user],
-    staff: [copy admin, copy clerk],  // They may see every user's data.
-    staff_only: ["/_calls/people/*", "/_calls/messages/add"],
-    refused: [(signed_out, "/_calls/account/my_name"), (clerk, only_for_admins)],
-    leavers: [(leaver, admin.new_call(Server.people.set_disabled(leaver_id, true)))],
+    people: [admin, copy developer, copy translator],
+    refused: [
+      (developer, only_for_admins),
+      (translator, only_for_developers),
+      (signed_out, only_for_the_team),
+      (leaver, only_for_the_team),
+    ],
   }
 }

@@ -16,11 +16,11 @@ fn is_allowed(user_id: Str, role: Role, make_edit: fn(edit State)) -> Bool {
 }
 
 fn takes_a_developer(make_edit: fn(edit State)) -> Bool {
-  is_allowed("dev", :staff, make_edit) and not is_allowed("ann", :member, make_edit)
+  is_allowed("dev", :developer, make_edit) and not is_allowed("ann", :translator, make_edit)
 }
 
 test "only a developer can set someone else's name" {
-  expect is_allowed("ann", :member, db => db.names.put("ann", "Ann"))
+  expect is_allowed("ann", :translator, db => db.names.put("ann", "Ann"))
   expect takes_a_developer(db => db.names.put("bo", "Bo"))
 }
 

@@ -1,6 +1,10 @@
 // What the screens share.
 import avatar { Avatar }
 import icons { Icon }
+import router
+import widgets/dialog
+import widgets/menus
+import widgets/toasts
 import ../../src/account
 import ./sign_in { SignInAgain }
 
@@ -27,19 +31,49 @@ pub view Lobby(children: view()) in Layout {
 // Goes around the screens that need an account.
 pub view Shell(children: view()) in Layout {
   live name = await Server.account.my_name()
+  live is_developer = await Server.account.is_developer()
 
   task live { await Server.follow_changes() }
 
   <div class="shell">
     <header>
       <a class="brand" href="/"><Icon name={icons.languages}/>"Whole Screen"</a>
-      <div class="row">
-        <a href="/account" aria-label="Your account"><Avatar name={@name}/></a>
-        <button class="ghost small" on.click={Server.sign_out("/")}>"Sign out"</button>
-      </div>
+      <nav>
+        <NavLink section="" label="Messages"><Icon name={icons.message_square_text}/></NavLink>
+      </nav>
+      <div class="row"><AccountMenu name={@name} is_developer={@is_developer}/></div>
     </header>
     <main class="flow">children()</main>
   </div>
+  <dialog.ConfirmDialog/>
+  <toasts.ToastList/>
+}
+
+view NavLink(section: Str, label: Str, children: view()) {
+  live is_current = (router.segments().first() else "") == section
+
+  <a href="/{section}" aria-current={if @is_current { "page" }}>
+    children() {label}
+  </a>
+}
+
+view AccountMenu(name: Str, is_developer: Bool) {
+  <menus.Menu class="ghost" aria-label="Account menu">
+    view label() {
+      <Avatar name={name}/> <span class="wide-only">{name}</span>
+    }
+    if is_developer { <menus.MenuLink href="/people">"People"</menus.MenuLink> }
+    <menus.MenuLink href="/account">"Your account"</menus.MenuLink>
+    <menus.MenuItem on.click={Server.sign_out("/")}>"Sign out"</menus.MenuItem>
+  </menus.Menu>
+}
+
+// The buttons at the foot of a form in a dialog.
+pub view DialogButtons(submit: Str, on.close) {
+  <footer>
+    <button class="primary">{submit}</button>
+    <button type="button" on.click={on.close()}>"Cancel"</button>
+  </footer>
 }
 
 // An input and its label. If what's typed is refused, Stet puts the reason after the label, inside
