@@ -35,7 +35,7 @@ const only_for_admins = """
 
 const only_for_developers = """
   /_calls/* except /_calls/account/* /_calls/reset/* /_calls/session /_calls/sign_out
-  /_calls/messages/list
+  /_calls/languages/list /_calls/messages/list
   """
 
 const only_for_the_team = """

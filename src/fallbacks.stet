@@ -1,4 +1,5 @@
 // The product's languages, and the chain that each one falls back along.
+import server/store
 import ../share/tags
 
 // Tags are told apart by their spelling, so only the usual capitals are accepted.
@@ -22,6 +23,8 @@ pub type Languages { pub readonly original: Text, pub readonly by_tag: Map<Text,
       @by_tag.get(next) is some(fallback) and language.depth == fallback.depth + 1
     }
   }
+
+pub Languages is store.Row
 
 pub fn Languages.new(original: Str, name: LanguageName) -> Languages {
   var by_tag = Map<Text, Language>()

@@ -3,6 +3,7 @@
 import server/members
 import server/saved_state
 import server/store
+import ./fallbacks { Languages }
 import ./roles { Role }
 
 // A form shows the message that follows each `where`.
@@ -35,6 +36,10 @@ pub MessageIndexes is store.Indexes<Text, Message> {
 pub type State {
   // By user id. Show these to others, and not email addresses.
   pub names: store.Table<Text, UserName> = store.Table(),
+  pub languages: Languages = Languages("en", "English"),
+
+  // The ids of each language's translators, by its tag.
+  pub teams: store.Table<Text, List<Text>> = store.Table(),
   pub messages: store.Table<Text, Message, store.InMemory, MessageIndexes> = store.Table(),
 }
 
@@ -61,13 +66,15 @@ pub State is saved_state.Stored {
   // This runs after every change, whichever mutation made it. If a rule is broken, nothing is
   // saved.
   fn rules(before: State, after: State, edit tx: saved_state.Tx) {
-    State { names, messages } = after
+    State { names, languages, teams, messages } = after
     is_developer = tx.role >= Role.developer.rank()
 
     only_own_name = names.all_changes(before.names, (member_id, _, _) => member_id == tx.user_id)
     tx.guard_rule("only a developer can set someone else's name", is_developer or only_own_name)
 
-    is_product_unchanged = messages.all_changes(before.messages, (_, _, _) => false)
+    is_product_unchanged = languages == before.languages
+      and teams.all_changes(before.teams, (_, _, _) => false)
+      and messages.all_changes(before.messages, (_, _, _) => false)
     kept_product =
       tx.keeps_rule("only a developer can change the product", is_developer or is_product_unchanged)
     proved require kept_product

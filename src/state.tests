@@ -3,6 +3,9 @@
 
 fn sample_state() -> State {
   var sample = State {}
+  sample.languages.add("fr", "French", "en")
+  sample.languages.add("de", "German", "en")
+  sample.teams.put("fr", ["ann"])
   sample.messages.insert("pay", Message { name: "pay", original: "Pay now" })
   sample
 }
@@ -28,4 +31,6 @@ test "only a developer can change the product" {
   message = Message { name: "buy", original: "Buy" }
   id = each("pay", "new")
   expect takes_a_developer(db => db.messages.put(id, message))
+  expect takes_a_developer(db => db.languages.add("it", "Italian", "en"))
+  expect takes_a_developer(db => db.teams.put("de", ["ann"]))
 }

@@ -1,0 +1,10 @@
+// Who may do what. Everyone who is signed in may read the product, and an export that changes it
+// takes `Staff`, which refuses anyone but a developer or an admin.
+import calls
+import ./fallbacks { Language }
+import ./state { State }
+
+pub fn language(db: State, tag: Str) -> Language {
+  db.languages.by_tag.get(tag)
+    else fail calls.not_found("That language isn't here. It may have been removed.")
+}

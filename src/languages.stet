@@ -1,0 +1,113 @@
+// Setting up the product's languages, and who translates each.
+import calls { Edit }
+import unicode
+import server/backend { Staff, User }
+import ./access
+import ./account
+import ./fallbacks { LanguageName, Languages, Tag }
+import ./state { State }
+
+// A language, as any screen mentions it.
+pub data Named { key tag: Text, name: Text }
+
+// What a developer can change about a language. Only the original has no fallback.
+pub data Settings { name: LanguageName, fallback: Text?, translator_ids: List<Text> }
+
+pub data Language {
+  key tag: Text,
+  settings: Settings,
+  chain: List<Named>,
+  translator_names: List<Text>,
+}
+
+pub fn named(db: State, tag: Str) -> Named { Named { tag, name: access.language(db, tag).name } }
+
+// Every language but the original, in order of name.
+pub fn translated(db: State) -> List<Named> {
+  tags = db.languages.by_tag.keys().filter(tag => tag != db.languages.original)
+  tags.map(tag => named(db, tag)).sorted_by(language => unicode.name_key(language.name))
+}
+
+fn settings_of(db: State, tag: Str) -> Settings {
+  saved = access.language(db, tag)
+  Settings { name: saved.name, fallback: saved.fallback, translator_ids: db.teams.get(tag) else [] }
+}
+
+fn describe(db: State, tag: Str) -> Language {
+  settings = settings_of(db, tag)
+  Language {
+    tag,
+    chain: db.languages.chain(tag).map(step => named(db, step)),
+    translator_names: settings.translator_ids.map(id => account.name_of(db, id)),
+    settings,
+  }
+}
+
+// The original comes first.
+export query list(_: User, db: State) -> List<Language> {
+  [describe(db, db.languages.original)] + translated(db).map(it => describe(db, it.tag))
+}
+
+export mutation add(_: Staff, edit db: State, tag: Tag, name: LanguageName, fallback: Text) {
+  if db.languages.has(tag) {
+    fail calls.invalid("There's already a language with the tag {tag}.", field: "tag")
+  }
+
+  check_name_is_free(db, tag, name)
+  check_fallback_exists(db, fallback)
+  db.languages.add(tag, name, fallback)
+}
+
+export mutation update(_: Staff, edit db: State, tag: Text, change: Edit<Settings>) -> Settings {
+  settings = change.over(settings_of(db, tag))
+  check_name_is_free(db, tag, settings.name)
+  if tag != db.languages.original {
+    set_fallback(edit db, tag, settings.fallback else fail calls.invalid("Choose a fallback."))
+    set_translators(edit db, tag, settings.translator_ids)
+  } else if settings.fallback is not none or not settings.translator_ids.is_empty() {
+    fail calls.invalid("The original has no fallback and no translators.")
+  }
+
+  db.languages.rename(tag, settings.name)
+  settings_of(db, tag)
+}
+
+// A new desk assumes that the product is written in English.
+export mutation replace_original(_: Staff, edit db: State, tag: Tag, name: LanguageName) {
+  if db.languages.by_tag.size > 1 {
+    fail calls.invalid("The original can't be replaced while other languages fall back on it.")
+  }
+
+  db.languages = Languages(tag, name)
+}
+
+fn set_fallback(edit db: State, tag: Str, fallback: Str) {
+  check_fallback_exists(db, fallback)
+  if db.languages.redirect(tag, fallback) { return }
+  fail calls.invalid(
+    "That would make a loop, since {named(db, fallback).name} leads back to {named(db, tag).name}.",
+    field: "fallback",
+  )
+}
+
+fn set_translators(edit db: State, tag: Str, ids: [Text]) {
+  if not ids.all(id => db.names.has(id)) {
+    fail calls.invalid("One of those people is no longer on the team.")
+  }
+
+  if Set.of(ids).size < ids.size { fail calls.invalid("List each translator once.") }
+  db.teams.put(tag, ids)
+}
+
+fn check_fallback_exists(db: State, fallback: Str) {
+  if not db.languages.has(fallback) {
+    fail calls.invalid("That fallback has been removed. Choose another.", field: "fallback")
+  }
+}
+
+fn check_name_is_free(db: State, tag: Str, name: Str) {
+  wanted = unicode.name_key(name)
+  if db.languages.by_tag.any((other, it) => other != tag and unicode.name_key(it.name) == wanted) {
+    fail calls.invalid("There's already a language called {name}.", field: "name")
+  }
+}

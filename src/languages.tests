@@ -1,0 +1,106 @@
+import calls { ExportCall }
+import tasks
+import server/scenarios { TestClient, kill, start }
+import ./account { signed_in }
+import ./main { play }
+import ./people { invited }
+
+// Canadian French falls back on French. French and German fall back on English.
+pub fn add_languages(developer: TestClient) {
+  developer.send(Server.languages.add("fr", "French", "en"))
+  developer.send(Server.languages.add("fr-CA", "Canadian French", "fr"))
+  developer.send(Server.languages.add("de", "German", "en"))
+}
+
+pub fn language(client: TestClient, tag: Str) -> Language {
+  copy (client.send(Server.languages.list()).first_where(it => it.tag == tag) else never)
+}
+
+pub fn redirecting(developer: TestClient, tag: Str, fallback: Text?) -> ExportCall<Settings> {
+  seen = language(developer, tag).settings
+  Server.languages.update(tag, Edit.of(seen, Settings { ..seen, fallback }))
+}
+
+pub fn assign(developer: TestClient, tag: Str, translator_ids: List<Text>) {
+  seen = language(developer, tag).settings
+  change = Edit.of(seen, Settings { ..seen, translator_ids })
+  _ = developer.send(Server.languages.update(tag, change))
+}
+
+fn chain(client: TestClient, tag: Str) -> List<Text> {
+  language(client, tag).chain.map(it => it.tag)
+}
+
+test "a changed chain is the same after a restart" with scenarios {
+  play(() => {
+    admin = signed_in("admin")
+    add_languages(admin)
+    _ = admin.send(redirecting(admin, "fr", "de"))
+    kill()
+    start([])
+    expect chain(admin, "fr-CA") == ["fr-CA", "fr", "de", "en"]
+  })
+}
+
+test "a chain that wouldn't end with the original is refused, with the reason" with scenarios {
+  play(() => {
+    admin = signed_in("admin")
+    add_languages(admin)
+    expect admin.send(redirecting(admin, "fr", "fr-CA")) fails e
+      and e.message == "That would make a loop, since Canadian French leads back to French."
+    expect admin.send(redirecting(admin, "fr", "fr")) fails e and e.message.contains("a loop")
+    expect admin.send(redirecting(admin, "fr", none)) fails e and e.message == "Choose a fallback."
+    expect admin.send(redirecting(admin, "fr", "xx")) fails e and e.message.contains("removed")
+    expect admin.send(redirecting(admin, "en", "fr")) fails e and e.message.contains("no fallback")
+  })
+}
+
+test "of two developers who each make half of a loop, only one succeeds" with scenarios {
+  play(() => {
+    (admin, (dev, _)) = (signed_in("admin"), invited("dev", :developer))
+    add_languages(admin)
+    halves = [
+      (copy admin, redirecting(admin, "fr", "de")),
+      (copy dev, redirecting(dev, "de", "fr-CA")),
+    ]
+    simulate(only: [], () => {
+      replies = tasks.map_index(2, i => halves[i].0.post_call(halves[i].1))
+      expect replies.count(reply => reply.status() == 200) == 1
+      expect replies.count(reply => reply.contains("That would make a loop")) == 1
+    })
+  })
+}
+
+test "no two languages share a tag or a name" with scenarios {
+  play(() => {
+    admin = signed_in("admin")
+    add_languages(admin)
+    expect admin.send(Server.languages.add("fr", "Gallic", "en")) fails e and e.field == "tag"
+    expect admin.send(Server.languages.add("fr-BE", "french", "fr")) fails e and e.field == "name"
+  })
+}
+
+test "the original can be replaced only while it's alone" with scenarios {
+  play(() => {
+    admin = signed_in("admin")
+    admin.send(Server.languages.replace_original("sv", "Swedish"))
+    admin.send(Server.languages.add("en", "English", "sv"))
+    expect chain(admin, "en") == ["en", "sv"]
+    expect admin.send(Server.languages.replace_original("da", "Danish")) fails e
+      and e.kind is :invalid
+  })
+}
+
+test "someone whose invitation is withdrawn no longer translates anything" with scenarios {
+  play(() => {
+    admin = signed_in("admin")
+    add_languages(admin)
+    admin.send(Server.people.invite("Ann", "ann@example.com", :translator))
+    id = admin.send(Server.people.list()).filter(person => person.is_invited)[0].id
+    assign(admin, "fr", [id])
+    expect language(admin, "fr").translator_names == ["Ann"]
+    admin.send(Server.people.withdraw(id))
+    expect language(admin, "fr").translator_names.is_empty()
+    expect assign(admin, "fr", [id]) fails e and e.message.contains("no longer on the team")
+  })
+}
