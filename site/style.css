@@ -17,3 +17,5 @@ fieldset[name=code] { display: contents }
 .lobby .brand { display: flex; justify-content: center; align-items: center; gap: .5rem; color: var(--primary-text); font-size: 1.25rem; font-weight: 600 }
 .short-form { max-width: 28rem }
 .capitalized { text-transform: capitalize }
+.picker { display: grid; gap: .375rem }
+.columns { align-items: start }

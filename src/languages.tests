@@ -1,5 +1,6 @@
 import calls { ExportCall }
 import tasks
+import test_tabs { css, role }
 import server/scenarios { TestClient, kill, start }
 import ./account { signed_in }
 import ./main { play }
@@ -102,5 +103,44 @@ test "someone whose invitation is withdrawn no longer translates anything" with 
     admin.send(Server.people.withdraw(id))
     expect language(admin, "fr").translator_names.is_empty()
     expect assign(admin, "fr", [id]) fails e and e.message.contains("no longer on the team")
+  })
+}
+
+// ## Through the page
+
+test "a developer adds a language, and gives it a fallback and a translator"
+    with scenarios, test_tabs {
+  play(() => {
+    (admin, (ann, _)) = (signed_in("admin"), invited("ann"))
+    add_languages(admin)
+    tab = admin.open_tab("/languages")
+    tab.click("Add a language")
+    tab.type("Its name", "Swiss German")
+    tab.type("Its tag", "de_ch")
+    tab.type("Its fallback", "German")
+    tab.click("Add")
+    expect tab.is_visible("Enter a tag such as fr, pt-BR or zh-Hant.")
+    tab.type("Its tag", "de-CH")
+    tab.click("Add")
+    expect tab.texts(css(".chain .badge")) == ["Swiss German", "German", "English"]
+
+    tab.type("Falls back on", "Canadian French")
+    tab.type("Translators", "an")
+    tab.click(role(:option, "ann"))
+    tab.click("Save")
+    hers = ann.open_tab("/languages?tag=de-CH")
+    expect hers.texts(css(".chain .badge"))
+      == ["Swiss German", "Canadian French", "French", "English"]
+    expect hers.is_visible("Translated by ann.")
+    expect not hers.is_visible("Save") and not hers.is_visible("Add a language")
+  })
+}
+
+test "a fallback that would loop can't be chosen" with scenarios, test_tabs {
+  play(() => {
+    admin = signed_in("admin")
+    add_languages(admin)
+    tab = admin.open_tab("/languages?tag=fr")
+    expect tab.texts(css("option[disabled]")) == ["Canadian French (would loop)"]
   })
 }
