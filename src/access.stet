@@ -2,9 +2,17 @@
 // takes `Staff`, which refuses anyone but a developer or an admin.
 import calls
 import ./fallbacks { Language }
-import ./state { State }
+import ./state { Message, Screen, State }
 
 pub fn language(db: State, tag: Str) -> Language {
   db.languages.by_tag.get(tag)
     else fail calls.not_found("That language isn't here. It may have been removed.")
+}
+
+pub fn message(db: State, id: Str) -> Message {
+  db.messages.get(id) else fail calls.not_found("That message has been deleted.")
+}
+
+pub fn screen(db: State, id: Str) -> Screen {
+  db.screens.get(id) else fail calls.not_found("That screen has been deleted.")
 }

@@ -1,9 +1,11 @@
 import server/access_test { Customer }
-import server/scenarios { anonymous }
+import server/scenarios { TestClient, anonymous }
 import server/two_worlds
 import ./account { joined, signed_in }
 import ./main { play }
+import ./messages { add_message }
 import ./people { invited }
+import ./screens { screen_id }
 
 // The team shares one product, so this is a test of roles. It finds each export by itself, and
 // fails if someone can use one that's above their role.
@@ -35,7 +37,7 @@ const only_for_admins = """
 
 const only_for_developers = """
   /_calls/* except /_calls/account/* /_calls/reset/* /_calls/session /_calls/sign_out
-  /_calls/languages/list /_calls/messages/list
+  /_calls/languages/list /_calls/messages/list /_calls/messages/get /_calls/screens/list
   """
 
 const only_for_the_team = """
@@ -50,6 +52,7 @@ fn set_up_users(name: Str) -> Customer {
   (developer, _) = invited("dev-{name}", :developer)
   (leaver, leaver_id) = invited("left-{name}", :developer)
   admin.send(Server.people.set_disabled(leaver_id, true))
+  use_the_desk(admin, name)
   Customer {
     people: [admin, copy developer, copy translator],
     refused: [
@@ -59,4 +62,11 @@ fn set_up_users(name: Str) -> Customer {
       (leaver, only_for_the_team),
     ],
   }
+}
+
+// Sends the calls that the test can't make up by itself.
+fn use_the_desk(admin: TestClient, name: Str) {
+  first = add_message(admin, "{name}.first", "First", [name])
+  second = add_message(admin, "{name}.second", "Second", [name])
+  admin.send(Server.screens.move(screen_id(admin, name), second, first))
 }

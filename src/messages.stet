@@ -1,11 +1,19 @@
 // The product's messages, which developers enter in the original language.
-import calls
+import calls { Edit }
 import fields
 import server/backend { Staff, Tx, User }
-import ./state { Kind, Message, MessageName, Note, State, Wording }
+import ./access
+import ./screens
+import ./state { Kind, Message, MessageName, Note, ScreenName, State, Wording }
 
 // What a developer enters about a message.
-pub data Details { name: MessageName, original: Wording, kind: Kind = :text, note: Note = "" }
+pub data Details {
+  name: MessageName,
+  original: Wording,
+  kind: Kind = :text,
+  note: Note = "",
+  screens: List<ScreenName> = [],
+}
 
 pub data Listed { key id: Text, name: Text, original: Text }
 
@@ -18,13 +26,37 @@ export query list(_: User, db: State) -> List<Listed> {
   })
 }
 
+export query get(_: User, db: State, id: Text) -> Details { details_of(db, id) }
+
 export mutation add(_: Staff, edit db: State, edit tx: Tx, details: Details) -> Text {
-  Details { name, original, kind, note } = details
-  if db.messages.find(it => it.name, name) is not none {
+  id = tx.new_id()
+  save(edit db, edit tx, id, details)
+  id
+}
+
+export mutation update(
+  _: Staff,
+  edit db: State,
+  edit tx: Tx,
+  id: Text,
+  change: Edit<Details>,
+) -> Details {
+  details = change.over(details_of(db, id))
+  save(edit db, edit tx, id, details)
+  details_of(db, id)
+}
+
+fn details_of(db: State, id: Str) -> Details {
+  Message { name, original, kind, note } = access.message(db, id)
+  Details { name, original, kind, note, screens: screens.showing(db, id).map(link => link.name) }
+}
+
+pub fn save(edit db: State, edit tx: Tx, id: Str, details: Details) {
+  Details { name, original, kind, note, .. } = details
+  if db.messages.find(it => it.name, name) is some((other, _)) and other != id {
     fail calls.invalid("There's already a message called {name}.", field: "name")
   }
 
-  id = tx.new_id()
-  db.messages.insert(id, Message { name, original, kind, note })
-  id
+  db.messages.put(id, Message { name, original, kind, note })
+  screens.set_showing(edit db, edit tx, id, details.screens)
 }

@@ -1,5 +1,6 @@
 // What the server saves, and the rules that it follows. Rows are held in memory, and each change is
 // synced to a log on disk before the reply is sent.
+import unicode
 import server/members
 import server/saved_state
 import server/store
@@ -32,6 +33,20 @@ pub MessageIndexes is store.Indexes<Text, Message> {
   fn add_keys(edit self, _id: Text, message: Message) { @name.add_unique(message.name) }
 }
 
+pub type ScreenName = Text
+  where not it.is_blank() and it.char_count() <= 80, "Name the screen in up to 80 characters."
+
+pub data Screen { name: ScreenName, message_ids: List<Text> = [] }
+
+pub data ScreenIndexes { name: store.Index<Text>, message: store.Index<Text> }
+
+pub ScreenIndexes is store.Indexes<Text, Screen> {
+  fn add_keys(edit self, _id: Text, screen: Screen) {
+    @name.add_unique(unicode.name_key(screen.name))
+    for message_id in screen.message_ids { @message.add(message_id) }
+  }
+}
+
 // Everyone on the team may read all of these rows, so none of them is private.
 pub type State {
   // By user id. Show these to others, and not email addresses.
@@ -41,6 +56,7 @@ pub type State {
   // The ids of each language's translators, by its tag.
   pub teams: store.Table<Text, List<Text>> = store.Table(),
   pub messages: store.Table<Text, Message, store.InMemory, MessageIndexes> = store.Table(),
+  pub screens: store.Table<Text, Screen, store.InMemory, ScreenIndexes> = store.Table(),
 }
 
 pub State is store.Tables
@@ -66,7 +82,7 @@ pub State is saved_state.Stored {
   // This runs after every change, whichever mutation made it. If a rule is broken, nothing is
   // saved.
   fn rules(before: State, after: State, edit tx: saved_state.Tx) {
-    State { names, languages, teams, messages } = after
+    State { names, languages, teams, messages, screens } = after
     is_developer = tx.role >= Role.developer.rank()
 
     only_own_name = names.all_changes(before.names, (member_id, _, _) => member_id == tx.user_id)
@@ -75,8 +91,27 @@ pub State is saved_state.Stored {
     is_product_unchanged = languages == before.languages
       and teams.all_changes(before.teams, (_, _, _) => false)
       and messages.all_changes(before.messages, (_, _, _) => false)
+      and screens.all_changes(before.screens, (_, _, _) => false)
     kept_product =
       tx.keeps_rule("only a developer can change the product", is_developer or is_product_unchanged)
     proved require kept_product
+  }
+
+  // These also run on all the saved rows when a new release starts.
+  fn invariants(before: State, after: State, edit checks: saved_state.Checks) {
+    State { messages, screens, .. } = after
+
+    lists_real_messages = screens.all_new_values(
+      before.screens,
+      screen => screen.message_ids,
+      ids => ids.all(id => messages.has(id)) and Set.of(ids).size == ids.size,
+    )
+    checks.guard_rule("a screen's messages exist, and each is on it once", lists_real_messages)
+
+    leaves_no_trace = messages.all_changes(before.messages, (id, _, message) => {
+      message is not none or screens.count_by(it => it.message, id) == 0
+    })
+
+    checks.guard_rule("nothing refers to a deleted message", leaves_no_trace)
   }
 }

@@ -7,6 +7,7 @@ fn sample_state() -> State {
   sample.languages.add("de", "German", "en")
   sample.teams.put("fr", ["ann"])
   sample.messages.insert("pay", Message { name: "pay", original: "Pay now" })
+  sample.screens.insert("checkout", Screen { name: "Checkout", message_ids: ["pay"] })
   sample
 }
 
@@ -33,4 +34,14 @@ test "only a developer can change the product" {
   expect takes_a_developer(db => db.messages.put(id, message))
   expect takes_a_developer(db => db.languages.add("it", "Italian", "en"))
   expect takes_a_developer(db => db.teams.put("de", ["ann"]))
+  expect takes_a_developer(db => db.screens.remove("checkout"))
+}
+
+test "a screen's messages exist, and each is on it once" {
+  screen = Screen { name: "Basket", message_ids: ["pay", each("pay", "unknown")] }
+  expect not is_allowed("dev", :developer, db => db.screens.put("basket", screen))
+}
+
+test "nothing refers to a deleted message" {
+  expect not is_allowed("dev", :developer, db => db.messages.remove("pay"))
 }
