@@ -4,6 +4,16 @@ import calls
 import ./fallbacks { Language }
 import ./state { Message, Screen, State }
 
+// Rank makes no difference here, so a developer too has to be given a language.
+pub fn check_translates(db: State, user_id: Str, tag: Str) {
+  name = language(db, tag).name
+  if not db.translates(user_id, tag) {
+    fail calls.forbidden(
+      "You don't translate {name}. A developer can add you on the Languages page."
+    )
+  }
+}
+
 pub fn language(db: State, tag: Str) -> Language {
   db.languages.by_tag.get(tag)
     else fail calls.not_found("That language isn't here. It may have been removed.")

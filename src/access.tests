@@ -1,11 +1,14 @@
+import calls { Edit, Seen }
 import server/access_test { Customer }
 import server/scenarios { TestClient, anonymous }
 import server/two_worlds
 import ./account { joined, signed_in }
+import ./languages { assign }
 import ./main { play }
 import ./messages { add_message }
 import ./people { invited }
 import ./screens { screen_id }
+import ./translations
 
 // The team shares one product, so this is a test of roles. It finds each export by itself, and
 // fails if someone can use one that's above their role.
@@ -38,6 +41,7 @@ const only_for_admins = """
 const only_for_developers = """
   /_calls/* except /_calls/account/* /_calls/reset/* /_calls/session /_calls/sign_out
   /_calls/languages/list /_calls/messages/list /_calls/messages/get /_calls/screens/list
+  /_calls/translations/*
   """
 
 const only_for_the_team = """
@@ -47,16 +51,18 @@ const only_for_the_team = """
 
 // This is called twice on one server, with a different name each time.
 fn set_up_users(name: Str) -> Customer {
-  (translator, signed_out, admin) = (joined(name), joined("old-{name}"), signed_in("admin"))
+  (translator, translator_id) = invited(name)
+  (signed_out, admin) = (joined("old-{name}"), signed_in("admin"))
   expect signed_out.post("/_calls/sign_out", "").status() == 204
   (developer, _) = invited("dev-{name}", :developer)
   (leaver, leaver_id) = invited("left-{name}", :developer)
   admin.send(Server.people.set_disabled(leaver_id, true))
-  use_the_desk(admin, name)
+  use_the_desk(admin, translator, [translator_id, leaver_id], name)
   Customer {
     people: [admin, copy developer, copy translator],
     refused: [
       (developer, only_for_admins),
+      (developer, "/_calls/translations/* except /_calls/translations/of_message"),
       (translator, only_for_developers),
       (signed_out, only_for_the_team),
       (leaver, only_for_the_team),
@@ -65,8 +71,15 @@ fn set_up_users(name: Str) -> Customer {
 }
 
 // Sends the calls that the test can't make up by itself.
-fn use_the_desk(admin: TestClient, name: Str) {
+fn use_the_desk(admin: TestClient, translator: TestClient, team: List<Text>, name: Str) {
   first = add_message(admin, "{name}.first", "First", [name])
   second = add_message(admin, "{name}.second", "Second", [name])
   admin.send(Server.screens.move(screen_id(admin, name), second, first))
+
+  tag = name.first_bytes(3)
+  admin.send(Server.languages.add(tag, name, "en"))
+  assign(admin, tag, team)
+  _ = translator.send(Server.translations.save(tag, first, "First", Edit.of("", "Premier")))
+  _ = translator.send(Server.translations.save(tag, second, "Second", Edit.of("", "Deuxième")))
+  translator.send(Server.translations.remove(tag, second, Seen.of("Deuxième")))
 }

@@ -47,6 +47,16 @@ pub ScreenIndexes is store.Indexes<Text, Screen> {
   }
 }
 
+// `source` is the original as the translator saw it. The translation counts only while the message
+// still reads that way, so a rewrite has nothing to mark, and can't forget to.
+pub data Translation { text: Wording, source: Text, author_id: Text, saved_at: Moment }
+
+pub data TranslationIndexes { message: store.Index<Text> }
+
+pub TranslationIndexes is store.Indexes<(Text, Text), Translation> {
+  fn add_keys(edit self, key: (Text, Text), _translation: Translation) { @message.add(key.1) }
+}
+
 // Everyone on the team may read all of these rows, so none of them is private.
 pub type State {
   // By user id. Show these to others, and not email addresses.
@@ -57,9 +67,21 @@ pub type State {
   pub teams: store.Table<Text, List<Text>> = store.Table(),
   pub messages: store.Table<Text, Message, store.InMemory, MessageIndexes> = store.Table(),
   pub screens: store.Table<Text, Screen, store.InMemory, ScreenIndexes> = store.Table(),
+
+  // By the language's tag and the message's id.
+  pub translations: store.Table<(Text, Text), Translation, store.InMemory, TranslationIndexes> =
+    store.Table(),
 }
 
 pub State is store.Tables
+
+pub fn State.translates(self, user_id: Str, tag: Str) -> Bool {
+  // The rules and the mutations both call this, so only this claim would notice a mistake in it.
+  claim result == (@teams.row(tag) is some(ids) and any id in ids { id == user_id })
+
+  team = @teams.get(tag) else return false
+  team.has(user_id)
+}
 
 pub const database = saved_state.Database<State>.new()
 
@@ -82,7 +104,7 @@ pub State is saved_state.Stored {
   // This runs after every change, whichever mutation made it. If a rule is broken, nothing is
   // saved.
   fn rules(before: State, after: State, edit tx: saved_state.Tx) {
-    State { names, languages, teams, messages, screens } = after
+    State { names, languages, teams, messages, screens, translations } = after
     is_developer = tx.role >= Role.developer.rank()
 
     only_own_name = names.all_changes(before.names, (member_id, _, _) => member_id == tx.user_id)
@@ -95,11 +117,31 @@ pub State is saved_state.Stored {
     kept_product =
       tx.keeps_rule("only a developer can change the product", is_developer or is_product_unchanged)
     proved require kept_product
+
+    is_by_translator = translations.all_changes(before.translations, ((tag, id), _, saved) => {
+      is_on_team = before.translates(tx.user_id, tag)
+      match saved {
+        some(translation) => is_on_team and translation.author_id == tx.user_id
+        none => is_on_team or not messages.has(id) or not languages.has(tag)
+      }
+    })
+
+    kept_authors = tx.keeps_rule("only a language's translators write in it", is_by_translator)
+    proved require kept_authors
+
+    is_for_current_wording = translations.all_changes(before.translations, ((_, id), _, saved) => {
+      translation = saved else return true
+      messages.get(id)?.original == translation.source
+    })
+
+    kept_sources =
+      tx.keeps_rule("nothing is saved for a rewritten original", is_for_current_wording)
+    proved require kept_sources
   }
 
   // These also run on all the saved rows when a new release starts.
   fn invariants(before: State, after: State, edit checks: saved_state.Checks) {
-    State { messages, screens, .. } = after
+    State { messages, screens, translations, .. } = after
 
     lists_real_messages = screens.all_new_values(
       before.screens,
@@ -109,7 +151,9 @@ pub State is saved_state.Stored {
     checks.guard_rule("a screen's messages exist, and each is on it once", lists_real_messages)
 
     leaves_no_trace = messages.all_changes(before.messages, (id, _, message) => {
-      message is not none or screens.count_by(it => it.message, id) == 0
+      message is not none
+        or (screens.count_by(it => it.message, id) == 0
+          and translations.count_by(it => it.message, id) == 0)
     })
 
     checks.guard_rule("nothing refers to a deleted message", leaves_no_trace)

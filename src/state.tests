@@ -8,7 +8,12 @@ fn sample_state() -> State {
   sample.teams.put("fr", ["ann"])
   sample.messages.insert("pay", Message { name: "pay", original: "Pay now" })
   sample.screens.insert("checkout", Screen { name: "Checkout", message_ids: ["pay"] })
+  sample.translations.insert(("fr", "pay"), translation("Payer", "Pay now", "ann"))
   sample
+}
+
+fn translation(text: Wording, source: Str, author_id: Str) -> Translation {
+  Translation { text, source, author_id, saved_at: Moment.epoch() }
 }
 
 fn is_allowed(user_id: Str, role: Role, make_edit: fn(edit State)) -> Bool {
@@ -43,5 +48,25 @@ test "a screen's messages exist, and each is on it once" {
 }
 
 test "nothing refers to a deleted message" {
-  expect not is_allowed("dev", :developer, db => db.messages.remove("pay"))
+  (clears_screen, clears_translation) = (each(true, false), each(true, false))
+  is_deleted = is_allowed("dev", :developer, db => {
+    db.messages.remove("pay")
+    if clears_screen { db.screens.remove("checkout") }
+    if clears_translation { db.translations.remove(("fr", "pay")) }
+  })
+
+  expect is_deleted == (clears_screen and clears_translation)
+}
+
+test "only a language's translators write in it, each under their own name" {
+  (anns, bos) = (translation("Régler", "Pay now", "ann"), translation("Régler", "Pay now", "bo"))
+  expect is_allowed("ann", :translator, db => db.translations.put(("fr", "pay"), anns))
+  expect not is_allowed("ann", :translator, db => db.translations.put(("de", "pay"), anns))
+  expect not is_allowed(each("ann", "bo"), :admin, db => db.translations.put(("fr", "pay"), bos))
+  expect not is_allowed("bo", :admin, db => db.translations.remove(("fr", "pay")))
+}
+
+test "nothing is saved for a rewritten original" {
+  stale = translation("Acheter", "Buy", "ann")
+  expect not is_allowed("ann", :translator, db => db.translations.put(("fr", "pay"), stale))
 }

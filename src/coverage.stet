@@ -1,0 +1,38 @@
+// Which translations count. The previews, the rankings and the totals all go by this file.
+import ./state { State }
+
+pub type Status = missing | outdated | current
+
+// What a message says in this language today, or none if the language doesn't cover it.
+pub fn wording(db: State, tag: Str, message_id: Str) -> Text? {
+  claim (result is not none) == is_covered(db, tag, message_id)
+  claim if result is some(text) { says(db, tag, message_id, text) }
+
+  message = try db.messages.get(message_id)
+  if tag == db.languages.original { return message.original }
+  translation = try db.translations.get((tag, message_id))
+  if translation.source == message.original { translation.text } else { none }
+}
+
+pub fn status(db: State, tag: Str, message_id: Str) -> Status {
+  claim (result is :current) == is_covered(db, tag, message_id)
+
+  if wording(db, tag, message_id) is not none { return :current }
+  if db.translations.has((tag, message_id)) { :outdated } else { :missing }
+}
+
+// ## The rule, for claims
+
+// Whether `text` is the message's original, or was translated from the original as it reads now.
+pub spec fn says(db: State, tag: Str, message_id: Str, text: Str) -> Bool {
+  message = db.messages.row(message_id) else return false
+  if tag == db.languages.original { return text == message.original }
+  db.translations.row((tag, message_id)) is some(saved)
+    and saved.text == text
+    and saved.source == message.original
+}
+
+pub spec fn is_covered(db: State, tag: Str, message_id: Str) -> Bool {
+  message = db.messages.row(message_id) else return false
+  tag == db.languages.original or db.translations.row((tag, message_id))?.source == message.original
+}

@@ -1,0 +1,66 @@
+// A small product for scenes to share. Its figures are easy to work out by hand.
+//
+//   Message   Screens                      French   Canadian French   German
+//   back      Basket, Checkout, Receipt    yes
+//   basket    Basket                       yes      yes
+//   total     Checkout, Receipt
+//   pay       Checkout                     yes
+//   thanks    Receipt
+//   unused
+import calls { Edit, ExportCall }
+import server/scenarios { TestClient }
+import ./account { signed_in }
+import ./languages { add_languages, assign }
+import ./messages { add_message }
+import ./people { invited }
+import ./translations
+
+// Ann translates both kinds of French, and Bo translates French and German.
+pub data Shop { admin: TestClient, ann: TestClient, bo: TestClient }
+
+pub fn Shop.new() -> Shop {
+  (admin, (ann, ann_id), (bo, bo_id)) = (signed_in("admin"), invited("ann"), invited("bo"))
+  add_languages(admin)
+  assign(admin, "fr", [ann_id, bo_id])
+  assign(admin, "fr-CA", [ann_id])
+  assign(admin, "de", [bo_id])
+  _ = add_message(admin, "basket", "Your basket", ["Basket"])
+  _ = add_message(admin, "thanks", "Thank you", ["Receipt"])
+  _ = add_message(admin, "total", `Total: {amount}`, ["Checkout", "Receipt"])
+  _ = add_message(admin, "pay", "Pay now", ["Checkout"])
+  _ = add_message(admin, "back", "Go back", ["Basket", "Checkout", "Receipt"])
+  _ = add_message(admin, "unused", "Coming soon", [])
+
+  shop = Shop { admin, ann, bo }
+  shop.translate("fr", "back", "Retour")
+  shop.translate("fr", "basket", "Votre panier")
+  shop.translate("fr", "pay", "Payer")
+  shop.translate("fr-CA", "basket", "Ton panier")
+  shop
+}
+
+pub fn Shop.id(self, name: Str) -> Text {
+  copy (@admin.send(Server.messages.list()).first_where(it => it.name == name) else never).id
+}
+
+// The call that a page which was opened just now would send.
+pub fn Shop.saving(self, tag: Str, name: Str, text: Str) -> ExportCall<Text> {
+  id = @id(name)
+  source = @admin.send(Server.messages.get(id)).original
+  Server.translations.save(
+    tag,
+    id,
+    source,
+    Edit.of(@entry(tag, name).saved?.text else "", Text(text)),
+  )
+}
+
+pub fn Shop.translate(self, tag: Str, name: Str, text: Str) {
+  translator = if tag == "de" { @bo } else { @ann }
+  _ = translator.send(@saving(tag, name, text))
+}
+
+pub fn Shop.entry(self, tag: Str, name: Str) -> translations.Entry {
+  entries = @admin.send(Server.translations.of_message(@id(name)))
+  copy (entries.first_where(entry => entry.language.tag == tag) else never)
+}
