@@ -70,6 +70,7 @@ fn Languages.reaches(self, start: Str, tag: Str) -> Bool {
   claim if result { @depth(start) >= @depth(tag) }
   decreases @depth(start)
 
+  // allow(deep-input): It takes at most one step for each language that a developer has added.
   start == tag or (@fallback(start) is some(next) and @reaches(next, tag))
 }
 

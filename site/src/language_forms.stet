@@ -32,7 +32,7 @@ pub view NewLanguageDialog(all: [Language], on.added: Text, on.close) {
   </dialog.Dialog>
 }
 
-pub view OriginalForm(original: Language) {
+pub view OriginalForm() {
   <form
     class="short-form"
     on.submit={
@@ -41,8 +41,8 @@ pub view OriginalForm(original: Language) {
     }
   >
     <p>"If your product is written in another language, say so before you add any more."</p>
-    <Field label="Name" name="name" value={original.settings.name} required/>
-    <Field label="Tag" name="tag" value={original.tag} autocapitalize="off" required/>
+    <Field label="Name" name="name" placeholder="Swedish" required/>
+    <Field label="Tag" name="tag" placeholder="sv" autocapitalize="off" required/>
     <footer><button>"Set the original"</button></footer>
   </form>
 }

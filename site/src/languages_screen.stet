@@ -33,7 +33,7 @@ view LanguagesScreen(edit tag: Text = "") at "/languages" in Shell {
       <h2>{@chosen.settings.name} " " <code>{@chosen.tag}</code></h2>
       <Chain language={@chosen}/>
       if @is_developer and @all.size == 1 {
-        <OriginalForm original={@chosen} key={@chosen.tag}/>
+        <OriginalForm key={@chosen.tag}/>
       } else if @is_developer {
         <LanguageEditor language={@chosen} all={@all} key={@chosen.tag}/>
       } else if not @chosen.translator_names.is_empty() {
