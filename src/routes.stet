@@ -6,6 +6,7 @@ import ./account_mail
 import ./languages
 import ./messages
 import ./people
+import ./previews
 import ./reset
 import ./screens
 import ./state { database }
@@ -24,6 +25,7 @@ pub fn add(edit router: backend.Router) {
   languages.add_routes(edit router)
   messages.add_routes(edit router)
   people.add_routes(edit router)
+  previews.add_routes(edit router)
   reset.add_routes(edit router)
   screens.add_routes(edit router)
   translations.add_routes(edit router)

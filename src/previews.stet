@@ -1,0 +1,95 @@
+// What a language's readers would see on each screen.
+import server/backend { User }
+import ./access
+import ./coverage { Status, is_covered, says }
+import ./languages { Named }
+import ./screens
+import ./state { Kind, State }
+
+pub data Line { key message_id: Text, name: Text, kind: Kind, text: Text }
+
+// `language` is the one that the screen is shown in, which may not be the one that was asked for.
+pub data Preview { key screen_id: Text, screen_name: Text, language: Named, lines: List<Line> }
+
+pub data Gallery { asked: Named, previews: List<Preview> }
+
+// A message that keeps a language from being used for a screen.
+pub data Lack { key message_id: Text, original: Text, status: Status }
+
+// One language along a chain.
+pub data Step { language: Named, lacks: List<Lack> }
+
+// A preview, and why it's in the language that it is.
+pub data Explained { preview: Preview, steps: List<Step> }
+
+// With no tag, these two show the original.
+export query all(_: User, db: State, tag: Text?) -> Gallery {
+  asked = languages.named(db, tag else db.languages.original)
+  Gallery { previews: screens.links(db).map(link => preview(db, link.id, asked.tag)), asked }
+}
+
+export query one(_: User, db: State, screen_id: Text, tag: Text?) -> Explained {
+  asked = languages.named(db, tag else db.languages.original)
+  ids = access.screen(db, screen_id).message_ids
+  Explained {
+    preview: preview(db, screen_id, asked.tag),
+    steps: db.languages.chain(asked.tag).map(along => step(db, along, ids)),
+  }
+}
+
+fn preview(db: State, screen_id: Str, tag: Str) -> Preview {
+  require db.languages.has(tag)
+
+  // It never mixes languages, or shows a translation of words that have been rewritten.
+  claim if succeeds {
+    every line in result.lines { says(db, result.language.tag, line.message_id, line.text) }
+  }
+
+  // It has all of the screen's messages in order, in the first language that covers them.
+  claim if succeeds {
+    db.screens.row(screen_id) is some(saved)
+      and result.lines.map(line => line.message_id) == saved.message_ids
+      and is_first_to_cover(db, db.languages.chain(tag), saved.message_ids, result.language.tag)
+  }
+
+  screen = access.screen(db, screen_id)
+  shown = shown_in(db, tag, screen.message_ids)
+  var lines = List<Line>()
+  for id in screen.message_ids { lines.push(line_in(db, shown, id)) }
+  Preview { screen_id, screen_name: screen.name, language: languages.named(db, shown), lines }
+}
+
+// The language in which readers of `tag` get a screen that has these messages.
+pub fn shown_in(db: State, tag: Str, ids: [Text]) -> Text {
+  require db.languages.has(tag)
+  claim is_first_to_cover(db, db.languages.chain(tag), ids, result)
+
+  chain = db.languages.chain(tag)
+  chain.first_where(along => ids.all(id => coverage.status(db, along, id) is :current))
+    else panic("every chain ends with the original, which covers every message")
+}
+
+spec fn is_first_to_cover(db: State, chain: [Text], ids: [Text], tag: Str) -> Bool {
+  any at in 0..chain.size {
+    chain[at] == tag and every id in ids { is_covered(db, tag, id) } and every earlier in 0..at {
+      any id in ids { not is_covered(db, chain[earlier], id) }
+    }
+  }
+}
+
+fn line_in(db: State, tag: Str, message_id: Str) -> Line {
+  message = access.message(db, message_id)
+  text = coverage.wording(db, tag, message_id) else panic("the language covers the screen")
+  Line { message_id, name: message.name, kind: message.kind, text }
+}
+
+fn step(db: State, tag: Str, ids: [Text]) -> Step {
+  var lacks = List<Lack>()
+  for message_id in ids {
+    status = coverage.status(db, tag, message_id)
+    if status is :current { continue }
+    lacks.push(Lack { message_id, original: access.message(db, message_id).original, status })
+  }
+
+  Step { language: languages.named(db, tag), lacks }
+}

@@ -1,0 +1,67 @@
+import server/scenarios
+import ./languages { redirecting }
+import ./main { play }
+import ./messages { rewrite }
+import ./screens { screen_id }
+import ./shop { Shop }
+
+// Gives the language and the lines, as in "fr: Votre panier | Retour".
+pub fn shown(shop: Shop, screen: Str, tag: Text) -> Text {
+  it = shop.ann.send(Server.previews.one(screen_id(shop.ann, screen), tag)).preview
+  "{it.language.tag}: {it.lines.map(line => line.text).join(" | ")}"
+}
+
+test "a screen falls back as a whole, to the first language that covers it" with scenarios {
+  play(() => {
+    shop = Shop()
+    expect shown(shop, "Basket", "fr-CA") == "fr: Votre panier | Retour"
+    expect shown(shop, "Checkout", "fr-CA") == `en: Total: {amount} | Pay now | Go back`
+    expect shown(shop, "Basket", "de") == "en: Your basket | Go back"
+    shop.translate("fr-CA", "back", "Reviens")
+    expect shown(shop, "Basket", "fr-CA") == "fr-CA: Ton panier | Reviens"
+    _ = shop.admin.send(redirecting(shop.admin, "de", "fr"))
+    expect shown(shop, "Basket", "de") == "fr: Votre panier | Retour"
+  })
+}
+
+test "two languages that cover a screen only between them aren't used" with scenarios {
+  play(() => {
+    shop = Shop()
+    shop.translate("fr-CA", "total", `Total : {amount}`)
+    expect shown(shop, "Checkout", "fr-CA") == `en: Total: {amount} | Pay now | Go back`
+  })
+}
+
+test "a rewrite sends a screen back along the chain" with scenarios {
+  play(() => {
+    shop = Shop()
+    rewrite(shop.admin, shop.id("back"), "Keep shopping")
+    expect shown(shop, "Basket", "fr-CA") == "en: Your basket | Keep shopping"
+  })
+}
+
+test "a move keeps what someone else has added, and needs both of its messages" with scenarios {
+  play(() => {
+    shop = Shop()
+    basket = screen_id(shop.admin, "Basket")
+    moving = Server.screens.move(basket, shop.id("back"), shop.id("basket"))
+    for _ in 0..2 {
+      shop.admin.send(Server.screens.put_on(basket, shop.id("pay")))
+    }
+
+    shop.admin.send(moving)
+    expect shown(shop, "Basket", "fr") == "fr: Retour | Votre panier | Payer"
+
+    shop.admin.send(Server.screens.take_off(basket, shop.id("basket")))
+    expect shop.admin.send(moving) fails e and e.message.contains("nothing moved")
+    expect shown(shop, "Basket", "fr") == "fr: Retour | Payer"
+  })
+}
+
+test "there's no preview for a language that isn't there" with scenarios {
+  play(() => {
+    shop = Shop()
+    expect shown(shop, "Basket", "xx") fails e and e.kind is :not_found
+    expect shop.ann.send(Server.previews.all("xx")) fails e and e.kind is :not_found
+  })
+}
