@@ -41,7 +41,7 @@ const only_for_admins = """
 const only_for_developers = """
   /_calls/* except /_calls/account/* /_calls/reset/* /_calls/session /_calls/sign_out
   /_calls/languages/list /_calls/messages/list /_calls/messages/get /_calls/screens/list
-  /_calls/translations/* /_calls/previews/*
+  /_calls/translations/* /_calls/previews/* /_calls/backlog/queue
   """
 
 const only_for_the_team = """

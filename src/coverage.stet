@@ -21,6 +21,10 @@ pub fn status(db: State, tag: Str, message_id: Str) -> Status {
   if db.translations.has((tag, message_id)) { :outdated } else { :missing }
 }
 
+pub fn lacking(db: State, tag: Str, message_ids: [Text]) -> List<Text> {
+  message_ids.filter(id => status(db, tag, id) is not :current)
+}
+
 // ## The rule, for claims
 
 // Whether `text` is the message's original, or was translated from the original as it reads now.

@@ -84,12 +84,11 @@ fn line_in(db: State, tag: Str, message_id: Str) -> Line {
 }
 
 fn step(db: State, tag: Str, ids: [Text]) -> Step {
-  var lacks = List<Lack>()
-  for message_id in ids {
-    status = coverage.status(db, tag, message_id)
-    if status is :current { continue }
-    lacks.push(Lack { message_id, original: access.message(db, message_id).original, status })
-  }
+  lacks = coverage.lacking(db, tag, ids).map(message_id => Lack {
+    message_id,
+    original: access.message(db, message_id).original,
+    status: coverage.status(db, tag, message_id),
+  })
 
   Step { language: languages.named(db, tag), lacks }
 }
