@@ -29,9 +29,7 @@ export query list(_: User, db: State) -> List<Listed> {
 export query get(_: User, db: State, id: Text) -> Details { details_of(db, id) }
 
 export mutation add(_: Staff, edit db: State, edit tx: Tx, details: Details) -> Text {
-  id = tx.new_id()
-  save(edit db, edit tx, id, details)
-  id
+  insert(edit db, edit tx, details)
 }
 
 export mutation update(
@@ -51,7 +49,13 @@ fn details_of(db: State, id: Str) -> Details {
   Details { name, original, kind, note, screens: screens.showing(db, id).map(link => link.name) }
 }
 
-pub fn save(edit db: State, edit tx: Tx, id: Str, details: Details) {
+pub fn insert(edit db: State, edit tx: Tx, details: Details) -> Text {
+  id = tx.new_id()
+  save(edit db, edit tx, id, details)
+  id
+}
+
+fn save(edit db: State, edit tx: Tx, id: Str, details: Details) {
   Details { name, original, kind, note, .. } = details
   if db.messages.find(it => it.name, name) is some((other, _)) and other != id {
     fail calls.invalid("There's already a message called {name}.", field: "name")

@@ -9,6 +9,7 @@ import ./messages
 import ./people
 import ./previews
 import ./reset
+import ./sample
 import ./screens
 import ./state { database }
 import ./translations
@@ -29,6 +30,7 @@ pub fn add(edit router: backend.Router) {
   people.add_routes(edit router)
   previews.add_routes(edit router)
   reset.add_routes(edit router)
+  sample.add_routes(edit router)
   screens.add_routes(edit router)
   translations.add_routes(edit router)
   backend.add_sign_out(edit router, database)

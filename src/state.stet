@@ -119,7 +119,7 @@ pub State is saved_state.Stored {
     proved require kept_product
 
     is_by_translator = translations.all_changes(before.translations, ((tag, id), _, saved) => {
-      is_on_team = before.translates(tx.user_id, tag)
+      is_on_team = after.translates(tx.user_id, tag)
       match saved {
         some(translation) => is_on_team and translation.author_id == tx.user_id
         none => is_on_team or not messages.has(id) or not languages.has(tag)

@@ -70,3 +70,14 @@ test "nothing is saved for a rewritten original" {
   stale = translation("Acheter", "Buy", "ann")
   expect not is_allowed("ann", :translator, db => db.translations.put(("fr", "pay"), stale))
 }
+
+test "only a developer can give themselves a language as they write in it" {
+  german = translation("Zahlen", "Pay now", "ann")
+  role = each(Role.translator, Role.developer)
+  is_saved = is_allowed("ann", role, db => {
+    db.teams.put("de", ["ann"])
+    db.translations.put(("de", "pay"), german)
+  })
+
+  expect is_saved == (role is :developer)
+}
