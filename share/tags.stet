@@ -20,6 +20,21 @@ fn is_subtag(subtag: [u8]) -> Bool {
 
 fn is_lower(text: [u8]) -> Bool { text.all(c => c is 'a'..='z') }
 
+pub fn is_right_to_left(tag: Str) -> Bool {
+  subtags = tag.split('-').list()
+  if subtags.first_where(subtag => subtag.size == 4) is some(script) {
+    return script is "Adlm" | "Arab" | "Hebr" | "Nkoo" | "Rohg" | "Syrc" | "Thaa"
+  }
+
+  tag.cut('-').0 is "ar" | "ckb" | "dv" | "fa" | "he" | "ks" | "ps" | "sd" | "syr" | "ug" | "ur"
+    | "yi"
+}
+
+test "a script decides the direction, or else the language does" {
+  expect is_right_to_left(each("ar", "he-IL", "pa-Arab"))
+  expect not is_right_to_left(each("en", "es-AR", "ug-Latn"))
+}
+
 test "a tag has one spelling" {
   expect is_well_formed(each("fr", "fil", "pt-BR", "es-419", "zh-Hant-TW", "ca-valencia"))
   expect not is_well_formed(each("", "f", "FR", "pt-br", "pt_BR", "pt-", "zh-hant", "fr ", "é"))

@@ -19,3 +19,5 @@ fieldset[name=code] { display: contents }
 .capitalized { text-transform: capitalize }
 .picker { display: grid; gap: .375rem }
 .columns { align-items: start }
+.words { white-space: pre-wrap; overflow-wrap: anywhere }
+.words var { padding-inline: .15em; border-radius: .25em; background: color-mix(in oklab, currentColor 12%, transparent); font-style: normal }

@@ -1,9 +1,12 @@
-import server/scenarios
+import test_tabs { css, role }
+import server/scenarios { becomes_true }
+import ./account { signed_in }
 import ./languages { redirecting }
 import ./main { play }
 import ./messages { rewrite }
 import ./screens { screen_id }
 import ./shop { Shop }
+import ./sample
 
 // Gives the language and the lines, as in "fr: Votre panier | Retour".
 pub fn shown(shop: Shop, screen: Str, tag: Text) -> Text {
@@ -63,5 +66,44 @@ test "there's no preview for a language that isn't there" with scenarios {
     shop = Shop()
     expect shown(shop, "Basket", "xx") fails e and e.kind is :not_found
     expect shop.ann.send(Server.previews.all("xx")) fails e and e.kind is :not_found
+  })
+}
+
+// ## Through the page
+
+test "the gallery shows each screen in one language, and follows a translator's work"
+    with scenarios, test_tabs {
+  play(() => {
+    shop = Shop()
+    _ = shop.admin.send(Server.screens.add("Wishlist"))
+    tab = shop.bo.open_tab("/screens")
+    expect tab.is_visible("English readers get 3 of 3 screens in their own language.")
+    expect not tab.is_visible("Add a screen")
+
+    tab.click(role(:tab, "Canadian French"))
+    expect tab.texts(css(".gallery h2")) == ["Basket", "Checkout", "Receipt", "Wishlist"]
+    expect tab.texts(css(".gallery .status")) == [
+      "Falls back to French",
+      "Falls back to English",
+      "Falls back to English",
+      "No messages yet",
+    ]
+    expect tab.texts(css(".phone p"))[..5]
+      == ["Votre panier", "Retour", `Total: {amount}`, "Pay now", "Go back"]
+
+    shop.translate("fr-CA", "back", "Reviens")
+    expect becomes_true(2s, () => tab.is_visible("Whole in Canadian French"))
+    expect tab.texts(css(".phone [lang=fr-CA]")) == ["Ton panier", "Reviens"]
+    expect tab.is_visible("Canadian French readers get 1 of 3 screens in their own language.")
+  })
+}
+
+test "a preview runs in the direction of the language that it's shown in"
+    with scenarios, test_tabs {
+  play(() => {
+    admin = signed_in("admin")
+    admin.send(Server.sample.load())
+    tab = admin.open_tab("/screens?language=ar")
+    expect tab.count(css(".phone[dir=rtl]")) == 1 and tab.count(css(".phone[dir=ltr]")) == 6
   })
 }

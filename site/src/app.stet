@@ -4,6 +4,7 @@ import calls { CallError }
 import site
 import ./layout { Lobby }
 import ./account_screen
+import ./gallery_screen
 import ./languages_screen
 import ./messages_screen
 import ./people_screen

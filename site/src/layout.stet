@@ -40,6 +40,7 @@ pub view Shell(children: view()) in Layout {
       <a class="brand" href="/"><Icon name={icons.languages}/>"Whole Screen"</a>
       <nav>
         <NavLink section="" label="Messages"><Icon name={icons.message_square_text}/></NavLink>
+        <NavLink section="screens" label="Screens"><Icon name={icons.smartphone}/></NavLink>
         <NavLink section="languages" label="Languages"><Icon name={icons.globe}/></NavLink>
       </nav>
       <div class="row"><AccountMenu name={@name} is_developer={@is_developer}/></div>

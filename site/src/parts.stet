@@ -1,0 +1,33 @@
+// Small views that several pages share.
+import widgets/tabs
+import ../../share/placeholders
+import ../../share/tags
+import ../../src/languages { Language }
+
+// Wording in its own language and direction, with its placeholders marked.
+pub view Words(text: Str, tag: Str) {
+  <span class="words" lang={tag} dir={direction(tag)}>
+    for i, piece in placeholders.pieces(text) key i {
+      if piece.placeholder is none { {piece.text} } else { <var dir="ltr">{piece.text}</var> }
+    }
+  </span>
+}
+
+pub fn direction(tag: Str) -> Literal {
+  if tags.is_right_to_left(tag) { "rtl" } else { "ltr" }
+}
+
+pub view LanguageTabs(all: [Language], selected: Text, on.select: Text, children: view()) {
+  fn name_of(tag: Str) -> Text { all.first_where(it => it.tag == tag)?.settings.name else tag }
+
+  <tabs.Tabs
+    id="language"
+    aria-label="Language"
+    items={all.map(it => it.tag)}
+    selected={selected}
+    on.select={on.select(value)}
+  >
+    view label(tag) { {name_of(tag)} }
+  </tabs.Tabs>
+  <tabs.Panel id="language" class="stack">children()</tabs.Panel>
+}
