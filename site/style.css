@@ -21,3 +21,6 @@ fieldset[name=code] { display: contents }
 .columns { align-items: start }
 .words { white-space: pre-wrap; overflow-wrap: anywhere }
 .words var { padding-inline: .15em; border-radius: .25em; background: color-mix(in oklab, currentColor 12%, transparent); font-style: normal }
+.two-lines { display: grid; flex: 1; justify-items: start; min-width: 0; color: inherit; text-decoration: none; overflow-wrap: anywhere }
+.two-lines small { color: var(--muted-foreground); font-weight: 400 }
+a.two-lines:hover { color: var(--primary-text) }

@@ -4,12 +4,17 @@ import ./access
 import ./coverage { Status, is_covered, says }
 import ./languages { Named }
 import ./screens
-import ./state { Kind, State }
+import ./state { Kind, ScreenName, State }
 
 pub data Line { key message_id: Text, name: Text, kind: Kind, text: Text }
 
 // `language` is the one that the screen is shown in, which may not be the one that was asked for.
-pub data Preview { key screen_id: Text, screen_name: Text, language: Named, lines: List<Line> }
+pub data Preview {
+  key screen_id: Text,
+  screen_name: ScreenName,
+  language: Named,
+  lines: List<Line>,
+}
 
 pub data Gallery { asked: Named, previews: List<Preview> }
 

@@ -107,3 +107,45 @@ test "a preview runs in the direction of the language that it's shown in"
     expect tab.count(css(".phone[dir=rtl]")) == 1 and tab.count(css(".phone[dir=ltr]")) == 6
   })
 }
+
+test "a screen's page says what each language along the chain lacks" with scenarios, test_tabs {
+  play(() => {
+    shop = Shop()
+    rewrite(shop.admin, shop.id("basket"), "Your bag")
+    tab = shop.bo.open_tab("/screens/{screen_id(shop.bo, "Basket")}?language=fr-CA")
+    expect tab.texts(css(".phone p")) == ["Your bag", "Go back"]
+    expect tab.texts(css(".steps strong")) == ["Canadian French", "French", "English"]
+    expect tab.texts(css(".steps small"))
+      == ["0 of 2 messages", "1 of 2 messages", "2 of 2 messages"]
+    expect tab.texts(css(".lack")) == ["Outdated Your bag", "Missing Go back", "Outdated Your bag"]
+    expect tab.texts(css(".shown strong")) == ["English"]
+    expect not tab.is_visible("Rename") and not tab.is_visible("On this screen")
+  })
+}
+
+test "a developer adds a screen, arranges it, renames it and deletes it" with scenarios, test_tabs {
+  play(() => {
+    tab = Shop().admin.open_tab("/screens")
+    tab.click("Add a screen")
+    tab.type("Name", "Gift")
+    tab.click("Add")
+    for words in ["thank", "pay", "go back"] {
+      tab.type("Add a message", words)
+      tab.press("enter")
+    }
+
+    tab.click("Take off pay")
+    expect tab.texts(css(".phone p")) == ["Thank you", "Go back"]
+    tab.focus("Move back")
+    for key in ["space", "up", "space"] { tab.press(key) }
+    expect tab.texts(css(".phone p")) == ["Go back", "Thank you"]
+
+    tab.click("Rename")
+    tab.type("Name", "Gift card")
+    tab.click("Save")
+    expect tab.texts(css("h1")) == ["Gift card"]
+    tab.click("Delete")
+    tab.click("Delete the screen")
+    expect tab.texts(css(".gallery h2")) == ["Basket", "Checkout", "Receipt"]
+  })
+}

@@ -2,6 +2,7 @@
 import widgets/tabs
 import ../../share/placeholders
 import ../../share/tags
+import ../../src/coverage { Status }
 import ../../src/languages { Language }
 
 // Wording in its own language and direction, with its placeholders marked.
@@ -15,6 +16,14 @@ pub view Words(text: Str, tag: Str) {
 
 pub fn direction(tag: Str) -> Literal {
   if tags.is_right_to_left(tag) { "rtl" } else { "ltr" }
+}
+
+pub view StatusBadge(status: Status) {
+  match status {
+    :missing => <span class="badge">"Missing"</span>
+    :outdated => <span class="badge warning">"Outdated"</span>
+    :current => <span class="badge success">"Current"</span>
+  }
 }
 
 pub view LanguageTabs(all: [Language], selected: Text, on.select: Text, children: view()) {
