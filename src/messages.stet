@@ -3,6 +3,8 @@ import calls { Edit }
 import fields
 import server/backend { Staff, Tx, User }
 import ./access
+import ./coverage { Status }
+import ./languages { Named }
 import ./screens
 import ./state { Kind, Message, MessageName, Note, ScreenName, State, Wording }
 
@@ -15,15 +17,39 @@ pub data Details {
   screens: List<ScreenName> = [],
 }
 
-pub data Listed { key id: Text, name: Text, original: Text }
+// The counts are of languages. `standing` is the status that most needs attention among them.
+pub data Listed {
+  key id: Text,
+  name: Text,
+  original: Text,
+  screens: Text,
+  current: Int,
+  outdated: Int,
+  missing: Int,
+  standing: Status,
+}
 
 pub Listed is fields.Fields
 
 export query list(_: User, db: State) -> List<Listed> {
-  db.messages.all_by(it => it.name).map(row => {
-    message = row.value()
-    Listed { id: row.key(), name: message.name, original: message.original }
-  })
+  targets = languages.translated(db)
+  db.messages.all_by(it => it.name).map(row => listed(db, row.key(), row.value(), targets))
+}
+
+fn listed(db: State, id: Str, message: Message, targets: [Named]) -> Listed {
+  statuses = targets.map(language => coverage.status(db, language.tag, id))
+  outdated = statuses.count(it => it is :outdated)
+  missing = statuses.count(it => it is :missing)
+  Listed {
+    id,
+    name: message.name,
+    original: message.original,
+    screens: screens.showing(db, id).map(link => link.name).join(", "),
+    current: statuses.count(it => it is :current),
+    outdated,
+    missing,
+    standing: if outdated > 0 { :outdated } else if missing > 0 { :missing } else { :current },
+  }
 }
 
 export query get(_: User, db: State, id: Text) -> Details { details_of(db, id) }

@@ -1,7 +1,10 @@
 import test_tabs { css }
-import server/scenarios { TestClient, kill, start }
+import server/scenarios { TestClient, kill, start, wait }
 import ./account { signed_in }
 import ./main { play }
+import ./previews { shown }
+import ./screens { screen_id }
+import ./shop { Shop }
 
 pub fn add_message(developer: TestClient, name: Str, original: Str, on: List<ScreenName>) -> Text {
   developer.send(Server.messages.add(Details { name, original, screens: on }))
@@ -34,6 +37,61 @@ test "a message is added once, even if it's sent again after a restart" with sce
     start([])
     expect same_call.send(adding) == id
     expect admin.send(adding) fails e and e.message == "There's already a message called pay."
-    expect admin.open_tab("/").texts(css("tbody td")) == ["pay", "Pay now"]
+    expect admin.open_tab("/").texts(css("tbody td")) == ["Pay now", "pay", "None", ""]
+  })
+}
+
+// ## Through the page
+
+test "the list has each message's screens, and counts its translations" with scenarios, test_tabs {
+  play(() => {
+    shop = Shop()
+    rewrite(shop.admin, shop.id("basket"), "Your bag")
+    shop.translate("fr", "basket", "Votre sac")
+    tab = shop.ann.open_tab("/")
+    expect tab.texts(css("tbody td"))[..8] == [
+      "Go back", "back", "Basket, Checkout, Receipt", "1 current 2 missing",
+      "Your bag", "basket", "Basket", "1 current 1 outdated 1 missing",
+    ]
+    expect tab.count(css("tbody tr")) == 6 and not tab.is_visible("New message")
+
+    tab.click("Your bag")
+    expect tab.texts(css(".list strong")) == ["Canadian French", "French", "German"]
+    expect tab.texts(css(".list .badge")) == ["Outdated", "Current", "Missing"]
+    expect tab.is_visible("Translated from “Your basket”") and not tab.is_visible("Save")
+  })
+}
+
+test "a developer enters a message once, whatever the network does" with scenarios, test_tabs {
+  play(() => {
+    shop = Shop()
+    tab = shop.admin.open_tab("/screens/{screen_id(shop.admin, "Basket")}")
+    tab.click("New message")
+    tab.type("Name", "gift wrap")
+    tab.type("Original wording", "Wrap it")
+    tab.type("On these screens", "Gifts")
+    tab.press("enter")
+    tab.click("Add")
+    expect tab.has_text(css("dialog"), "Enter a name such as checkout.pay")
+
+    tab.type("Name", "gift.wrap")
+    tab.set_network(each(:lost_request(1), :lost_reply(1)))
+    tab.click("Add")
+    wait(45s)
+    expect shown(shop, "Basket", "fr") == "en: Your basket | Go back | Wrap it"
+    expect shown(shop, "Gifts", "fr") == "en: Wrap it"
+    expect tab.count(css("dialog")) == 0
+  })
+}
+
+test "a developer is told what a rewrite will outdate" with scenarios, test_tabs {
+  play(() => {
+    shop = Shop()
+    tab = shop.admin.open_tab("/messages/{shop.id("basket")}")
+    expect tab.is_visible("Current in 2 of 3 languages.") and tab.count(css(".alert")) == 0
+    tab.type("Original wording", "Your bag")
+    expect tab.is_visible("This rewrite will outdate 2 translations.")
+    tab.click("Save")
+    expect tab.is_visible("Current in 0 of 3 languages.")
   })
 }

@@ -6,6 +6,7 @@ import ./layout { Lobby }
 import ./account_screen
 import ./gallery_screen
 import ./languages_screen
+import ./message_screen
 import ./messages_screen
 import ./people_screen
 import ./preview_screen

@@ -1,14 +1,61 @@
 // Every message of the product.
-import extra/data_table { DataTable }
-import ../../src/messages
+import extra/data_table { DataTable, FilterOption }
+import ../../src/account
+import ../../src/messages { Listed }
 import ./layout { Shell }
+import ./message_forms { NewMessageDialog }
+
+const standings = [
+  FilterOption { value: "outdated", label: "Some outdated" },
+  FilterOption { value: "missing", label: "Some missing, none outdated" },
+  FilterOption { value: "current", label: "All current" },
+]
 
 view MessagesScreen() at "/" in Shell {
   live listed = await Server.messages.list()
-  live columns = [data_table.column("name", "Name"), data_table.column("original", "Wording")]
-  live table = data_table.table(@listed, message => message.id, @columns)
+  live is_developer = await Server.account.is_developer()
+  live columns = [
+    data_table.column("original", "Original", cell_class: "wrap"),
+    data_table.column("name", "Name"),
+    data_table.column("screens", "Screens", cell_class: "wrap"),
+    data_table.column("standing", "Translations", options: standings),
+  ]
+  live table = data_table.table(@listed, message => message.id, @columns, default_sort: "name")
+  var is_adding = false
 
   <title>"Messages"</title>
-  <h1>"Messages"</h1>
-  <DataTable table={@table} label="Messages" empty="There are no messages yet."/>
+  <header>
+    <hgroup>
+      <h1>"Messages"</h1>
+      <p>"The product's original wording, and the screens that share it."</p>
+    </hgroup>
+    if @is_developer {
+      <button class="primary" on.click={@is_adding = true}>"New message"</button>
+    }
+  </header>
+  <DataTable table={@table} label="Messages" empty="There are no messages yet.">
+    view cell(message, field) {
+      match field {
+        "original" => <a class="row-link" href="/messages/{message.id}">{message.original}</a>
+        "name" => <code>{message.name}</code>
+        "screens" => if message.screens.is_empty() {
+          <span class="muted">"None"</span>
+        } else {
+          {message.screens}
+        }
+        else => <Tally message={message}/>
+      }
+    }
+  </DataTable>
+  if @is_adding { <NewMessageDialog on.close={@is_adding = false}/> }
+}
+
+view Tally(message: Listed) {
+  if message.current > 0 {
+    <span class="badge success">"{message.current} current"</span> " "
+  }
+  if message.outdated > 0 {
+    <span class="badge warning">"{message.outdated} outdated"</span> " "
+  }
+  if message.missing > 0 { <span class="badge">"{message.missing} missing"</span> }
 }

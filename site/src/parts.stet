@@ -1,9 +1,11 @@
 // Small views that several pages share.
+import widgets/relative_time { RelativeTime }
 import widgets/tabs
 import ../../share/placeholders
 import ../../share/tags
 import ../../src/coverage { Status }
 import ../../src/languages { Language }
+import ../../src/translations { Saved }
 
 // Wording in its own language and direction, with its placeholders marked.
 pub view Words(text: Str, tag: Str) {
@@ -24,6 +26,12 @@ pub view StatusBadge(status: Status) {
     :outdated => <span class="badge warning">"Outdated"</span>
     :current => <span class="badge success">"Current"</span>
   }
+}
+
+pub view Byline(saved: Saved) {
+  <small class="muted">
+    "Saved by {saved.author} " <RelativeTime at={saved.at} is_past={true}/>
+  </small>
 }
 
 pub view LanguageTabs(all: [Language], selected: Text, on.select: Text, children: view()) {

@@ -11,6 +11,7 @@ import ../../src/messages
 import ../../src/previews { Line, Preview }
 import ../../src/screens
 import ./layout { DialogButtons, Field }
+import ./message_forms { NewMessageDialog }
 import ./parts { Words }
 
 pub view ScreenButtons(preview: Preview) {
@@ -61,6 +62,7 @@ view RenameDialog(preview: Preview, on.close) {
 pub view Arrangement(preview: Preview) {
   live moves = Server.screens.move.pending.map(call => (call.args.message_id, call.args.before))
   live lines = with_moves(preview.lines, @moves)
+  var is_adding = false
 
   <div class="stack">
     <h2>"On this screen"</h2>
@@ -86,7 +88,11 @@ pub view Arrangement(preview: Preview) {
       }
     </Sortable>
     <MessagePicker preview={preview}/>
+    <button on.click={@is_adding = true}><Icon name={icons.plus}/>"New message"</button>
   </div>
+  if @is_adding {
+    <NewMessageDialog screen={preview.screen_name} on.close={@is_adding = false}/>
+  }
 }
 
 // Shows the moves that the server hasn't answered yet, so that a row doesn't jump back meanwhile.
