@@ -24,3 +24,4 @@ fieldset[name=code] { display: contents }
 .two-lines { display: grid; flex: 1; justify-items: start; min-width: 0; color: inherit; text-decoration: none; overflow-wrap: anywhere }
 .two-lines small { color: var(--muted-foreground); font-weight: 400 }
 a.two-lines:hover { color: var(--primary-text) }
+.original { font-family: var(--font-heading); font-size: 1.5rem; line-height: 1.3 }

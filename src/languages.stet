@@ -48,6 +48,10 @@ export query list(_: User, db: State) -> List<Language> {
   [describe(db, db.languages.original)] + translated(db).map(it => describe(db, it.tag))
 }
 
+export query mine(user: User, db: State) -> List<Named> {
+  translated(db).filter(language => db.translates(user.id, language.tag))
+}
+
 export mutation add(_: Staff, edit db: State, tag: Tag, name: LanguageName, fallback: Text) {
   if db.languages.has(tag) {
     fail calls.invalid("There's already a language with the tag {tag}.", field: "tag")

@@ -42,7 +42,7 @@ export query one(_: User, db: State, screen_id: Text, tag: Text?) -> Explained {
   }
 }
 
-fn preview(db: State, screen_id: Str, tag: Str) -> Preview {
+pub fn preview(db: State, screen_id: Str, tag: Str) -> Preview {
   require db.languages.has(tag)
 
   // It never mixes languages, or shows a translation of words that have been rewritten.

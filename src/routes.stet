@@ -4,6 +4,7 @@ import server/http
 import ./account
 import ./account_mail
 import ./backlog
+import ./briefs
 import ./languages
 import ./messages
 import ./people
@@ -25,6 +26,7 @@ pub fn config() -> http.Config {
 pub fn add(edit router: backend.Router) {
   account.add_routes(edit router)
   backlog.add_routes(edit router)
+  briefs.add_routes(edit router)
   languages.add_routes(edit router)
   messages.add_routes(edit router)
   people.add_routes(edit router)

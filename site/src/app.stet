@@ -12,6 +12,7 @@ import ./people_screen
 import ./preview_screen
 import ./reset_screens
 import ./sign_in { SignInForm }
+import ./workbench
 
 // The page's settings, which an ordinary app leaves as they are.
 const config = site.Config {}

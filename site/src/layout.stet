@@ -41,6 +41,7 @@ pub view Shell(children: view()) in Layout {
       <nav>
         <NavLink section="" label="Messages"><Icon name={icons.message_square_text}/></NavLink>
         <NavLink section="screens" label="Screens"><Icon name={icons.smartphone}/></NavLink>
+        <NavLink section="translate" label="Translate"><Icon name={icons.pen_line}/></NavLink>
         <NavLink section="languages" label="Languages"><Icon name={icons.globe}/></NavLink>
       </nav>
       <div class="row"><AccountMenu name={@name} is_developer={@is_developer}/></div>

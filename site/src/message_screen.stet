@@ -34,7 +34,7 @@ view MessageScreen(id: Text) at "/messages/{id}" in Shell {
         <p class="empty">"There's no language to translate into yet."</p>
       }
       <ul class="list">
-        for entry in @entries key entry.language.tag { <EntryRow entry={entry}/> }
+        for entry in @entries key entry.language.tag { <EntryRow id={id} entry={entry}/> }
       </ul>
     </div>
   </div>
@@ -52,10 +52,10 @@ view Summary(details: Details) {
   </p>
 }
 
-view EntryRow(entry: Entry) {
+view EntryRow(id: Str, entry: Entry) {
   <li>
     <div class="two-lines">
-      <strong>{entry.language.name}</strong>
+      <a href="/translate/{entry.language.tag}/{id}"><strong>{entry.language.name}</strong></a>
       if entry.saved is some(saved) {
         <Words text={saved.text} tag={entry.language.tag}/>
         if entry.status is :outdated { <small>"Translated from “{saved.source}”"</small> }

@@ -3,6 +3,7 @@ import widgets/relative_time { RelativeTime }
 import widgets/tabs
 import ../../share/placeholders
 import ../../share/tags
+import ../../src/backlog { Gap }
 import ../../src/coverage { Status }
 import ../../src/languages { Language }
 import ../../src/translations { Saved }
@@ -26,6 +27,12 @@ pub view StatusBadge(status: Status) {
     :outdated => <span class="badge warning">"Outdated"</span>
     :current => <span class="badge success">"Current"</span>
   }
+}
+
+pub fn effect_of(gap: Gap) -> Text {
+  if gap.holds_back == 0 { return "On no screen" }
+  held = "Holds back {gap.holds_back.with_noun("screen", "screens")}"
+  if gap.completes == 0 { held } else { "{held}, would complete {gap.completes}" }
 }
 
 pub view Byline(saved: Saved) {

@@ -55,7 +55,10 @@ view Steps(steps: [Step], shown: Str, total: Int) {
           if step.language.tag == shown { <span class="badge success">"Shown"</span> }
         </div>
         for lack in step.lacks {
-          <p class="lack"><StatusBadge status={lack.status}/> " " <span>{lack.original}</span></p>
+          <p class="lack">
+            <StatusBadge status={lack.status}/> " "
+            <a href="/translate/{step.language.tag}/{lack.message_id}">{lack.original}</a>
+          </p>
         }
       </li>
     }

@@ -1,0 +1,136 @@
+// The translators' workbench, through the page.
+import test_tabs { BrowserTab, css, role }
+import server/scenarios { becomes_true, wait }
+import ./main { play }
+import ./messages { rewrite }
+import ./shop { Shop }
+
+with scenarios
+
+fn open_original(tab: BrowserTab) -> Text { tab.texts(css(".original")).join("") }
+
+test "a translator works down their queue until nothing is left" with test_tabs {
+  play(() => {
+    tab = Shop().ann.open_tab("/translate")
+    expect tab.texts(css(".choices a")) == ["Canadian French", "French"]
+    tab.click("French")
+    expect tab.texts(css(".queue strong")) == [`Total: {amount}`, "Thank you", "Coming soon"]
+    expect tab.texts(css(".queue small"))
+      == ["Holds back 2 screens, would complete 1", "Holds back 1 screen", "On no screen"]
+    expect tab.texts(css(".contexts a")) == ["Checkout", "Receipt"]
+    expect tab.texts(css(".marked")) == [`Total: {amount}`, `Total: {amount}`]
+
+    tab.type("In French", "Total")
+    tab.click("Save and go on")
+    expect tab.is_visible(`Keep {amount} as it is, so that the product can fill it in.`)
+    tab.type("In French", `Total : {amount}`)
+    tab.click("Save and go on")
+    expect open_original(tab) == "Thank you" and tab.is_focused("In French")
+    expect tab.texts(role(:tab)) == ["To do (2)", "Done (4)"]
+    for text in ["Merci", "Bientôt"] {
+      tab.type("In French", text)
+      tab.press("ctrl+enter")
+    }
+
+    expect tab.is_visible("All caught up")
+  })
+}
+
+test "a rewrite that arrives while someone types has to be read before they save" with test_tabs {
+  play(() => {
+    shop = Shop()
+    tab = shop.bo.open_tab("/translate/de/{shop.id("pay")}")
+    tab.type("In German", "Jetzt zahlen")
+    rewrite(shop.admin, shop.id("pay"), "Pay later")
+    expect becomes_true(2s, () => tab.is_visible("The original has just been rewritten"))
+    expect tab.is_disabled("Save and go on") and tab.value("In German") == "Jetzt zahlen"
+    for _ in 0..2 { tab.press_in("In German", "ctrl+enter") }
+    expect shop.entry("de", "pay").status is :missing
+
+    wait(1s)
+    tab.click("I've read the new wording")
+    expect tab.value("In German") == "Jetzt zahlen"
+    tab.type("In German", "Später zahlen")
+    tab.click("Save and go on")
+    expect shop.entry("de", "pay").status is :current
+  })
+}
+
+test "a save that a rewrite overtakes is refused, and what was typed stays" with test_tabs {
+  play(() => {
+    shop = Shop()
+    tab = shop.bo.open_tab("/translate/de/{shop.id("pay")}")
+    tab.type("In German", "Jetzt zahlen")
+    tab.set_network(:late_request(5s))
+    tab.click("Save and go on")
+    rewrite(shop.admin, shop.id("pay"), "Pay later")
+    wait(20s)
+    expect tab.has_text(css("form"), "so this wasn't saved")
+    expect tab.value("In German") == "Jetzt zahlen" and shop.entry("de", "pay").status is :missing
+  })
+}
+
+test "a reload brings typing back only under the original that it was for" with test_tabs {
+  play(() => {
+    shop = Shop()
+    tab = shop.bo.open_tab("/translate/de/{shop.id("pay")}")
+    tab.type("In German", "Jetzt zahlen")
+    tab.reload()
+    expect tab.value("In German") == "Jetzt zahlen"
+    rewrite(shop.admin, shop.id("pay"), "Pay later")
+    tab.reload()
+    expect open_original(tab) == "Pay later" and tab.value("In German") == ""
+  })
+}
+
+test "an outdated translation shows what changed, and can be saved as it is" with test_tabs {
+  play(() => {
+    shop = Shop()
+    rewrite(shop.admin, shop.id("pay"), "Pay today")
+    tab = shop.ann.open_tab("/translate/fr/{shop.id("pay")}")
+    expect tab.has_text(css(".rewrite del"), "now") and tab.has_text(css(".rewrite ins"), "today")
+    tab.click("Save and go on")
+    expect shop.entry("fr", "pay").status is :current
+      and shop.entry("fr", "pay").saved?.text == "Payer"
+  })
+}
+
+test "a translator is asked before they replace what another has just saved" with test_tabs {
+  play(() => {
+    shop = Shop()
+    tab = shop.bo.open_tab("/translate/fr/{shop.id("pay")}")
+    tab.type("In French", "Régler")
+    shop.translate("fr", "pay", "Acheter")
+    wait(2s)
+    tab.click("Save")
+    expect shop.entry("fr", "pay").saved?.text == "Acheter"
+    tab.click("Keep mine")
+    tab.click("Save")
+    expect shop.entry("fr", "pay").saved?.text == "Régler"
+  })
+}
+
+test "a translator starts from the fallback, and later finds and removes it" with test_tabs {
+  play(() => {
+    shop = Shop()
+    tab = shop.ann.open_tab("/translate/fr-CA")
+    tab.click("Start from French")
+    tab.click("Save and go on")
+    expect not tab.is_visible("Start from French") and not tab.is_visible("Start from English")
+
+    tab.click("Done (2)")
+    tab.type("Search", "retour")
+    tab.click(css(".queue a"))
+    tab.click("Remove")
+    tab.click("Remove it")
+    expect shop.entry("fr-CA", "back").status is :missing and tab.value("In Canadian French") == ""
+  })
+}
+
+test "someone else's language can be read but not written" with test_tabs {
+  play(() => {
+    shop = Shop()
+    tab = shop.bo.open_tab("/translate/fr-CA/{shop.id("basket")}")
+    expect tab.is_visible("Ton panier") and tab.count(css("textarea")) == 0
+  })
+}
