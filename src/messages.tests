@@ -37,7 +37,7 @@ test "a message is added once, even if it's sent again after a restart" with sce
     start([])
     expect same_call.send(adding) == id
     expect admin.send(adding) fails e and e.message == "There's already a message called pay."
-    expect admin.open_tab("/").texts(css("tbody td")) == ["Pay now", "pay", "None", ""]
+    expect admin.open_tab("/messages").texts(css("tbody td")) == ["Pay now", "pay", "None", ""]
   })
 }
 
@@ -48,7 +48,7 @@ test "the list has each message's screens, and counts its translations" with sce
     shop = Shop()
     rewrite(shop.admin, shop.id("basket"), "Your bag")
     shop.translate("fr", "basket", "Votre sac")
-    tab = shop.ann.open_tab("/")
+    tab = shop.ann.open_tab("/messages")
     expect tab.texts(css("tbody td"))[..8] == [
       "Go back", "back", "Basket, Checkout, Receipt", "1 current 2 missing",
       "Your bag", "basket", "Basket", "1 current 1 outdated 1 missing",

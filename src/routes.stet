@@ -7,6 +7,7 @@ import ./backlog
 import ./briefs
 import ./languages
 import ./messages
+import ./overview
 import ./people
 import ./previews
 import ./reset
@@ -29,6 +30,7 @@ pub fn add(edit router: backend.Router) {
   briefs.add_routes(edit router)
   languages.add_routes(edit router)
   messages.add_routes(edit router)
+  overview.add_routes(edit router)
   people.add_routes(edit router)
   previews.add_routes(edit router)
   reset.add_routes(edit router)

@@ -8,6 +8,7 @@ import ./gallery_screen
 import ./languages_screen
 import ./message_screen
 import ./messages_screen
+import ./overview_screen
 import ./people_screen
 import ./preview_screen
 import ./reset_screens

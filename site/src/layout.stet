@@ -39,9 +39,10 @@ pub view Shell(children: view()) in Layout {
     <header>
       <a class="brand" href="/"><Icon name={icons.languages}/>"Whole Screen"</a>
       <nav>
-        <NavLink section="" label="Messages"><Icon name={icons.message_square_text}/></NavLink>
+        <NavLink section="" label="Overview"><Icon name={icons.gauge}/></NavLink>
         <NavLink section="screens" label="Screens"><Icon name={icons.smartphone}/></NavLink>
         <NavLink section="translate" label="Translate"><Icon name={icons.pen_line}/></NavLink>
+        <NavLink section="messages" label="Messages"><Icon name={icons.message_square}/></NavLink>
         <NavLink section="languages" label="Languages"><Icon name={icons.globe}/></NavLink>
       </nav>
       <div class="row"><AccountMenu name={@name} is_developer={@is_developer}/></div>

@@ -11,7 +11,7 @@ const standings = [
   FilterOption { value: "current", label: "All current" },
 ]
 
-view MessagesScreen() at "/" in Shell {
+view MessagesScreen() at "/messages" in Shell {
   live listed = await Server.messages.list()
   live is_developer = await Server.account.is_developer()
   live columns = [
