@@ -15,7 +15,7 @@ const top_count = 8
 pub data Progress { language: Named, whole_screens: Int, missing: Int, outdated: Int }
 
 // One screen in one language, which `lacks` this many of its messages.
-pub data Cell { tag: Text, shown_in: Text, lacks: Int }
+pub data Cell { tag: Text, shown_in: Text, is_original: Bool, lacks: Int }
 pub data ScreenRow { key id: Text, name: Text, cells: List<Cell> }
 
 pub ScreenRow is fields.Fields
@@ -51,11 +51,16 @@ export query get(_: User, db: State) -> Overview {
 fn screen_row(db: State, id: Str, targets: [Named]) -> ScreenRow? {
   screen = access.screen(db, id)
   if screen.message_ids.is_empty() { return none }
-  cells = targets.map(language => Cell {
-    tag: language.tag,
-    shown_in: languages.named(db, previews.shown_in(db, language.tag, screen.message_ids)).name,
-    lacks: coverage.lacking(db, language.tag, screen.message_ids).size,
-  })
-
+  cells = targets.map(language => cell(db, language.tag, screen.message_ids))
   ScreenRow { id, name: screen.name, cells }
+}
+
+fn cell(db: State, tag: Str, message_ids: [Text]) -> Cell {
+  shown = previews.shown_in(db, tag, message_ids)
+  Cell {
+    tag,
+    shown_in: languages.named(db, shown).name,
+    is_original: shown == db.languages.original,
+    lacks: coverage.lacking(db, tag, message_ids).size,
+  }
 }

@@ -38,6 +38,7 @@ test "the overview's figures match those worked out by hand" with scenarios, tes
       "Receipt; English 3 to go; English 2 to go; English 2 to go",
     ]
 
+    expect tab.count(css(".cell.untranslated")) == 7 and tab.count(css(".cell.whole")) == 1
     expect width(tab, ".ranking li:nth-child(1) .bar > span") == "width: 33%;"
     expect width(tab, ".ranking li:nth-child(3) .bar") == "width: 66%;"
     expect width(tab, ".progress li:nth-child(2) .bar > span") == "width: 33%;"

@@ -34,7 +34,6 @@ pub view NewLanguageDialog(all: [Language], on.added: Text, on.close) {
 
 pub view OriginalForm() {
   <form
-    class="short-form"
     on.submit={
       await Server.languages.replace_original(form)
       toasts.show("The original has been set.", kind: :success)
@@ -51,7 +50,6 @@ pub view LanguageEditor(language: Language, all: [Language]) {
   var draft = Draft.of(language.settings)
 
   <form
-    class="short-form"
     edits={edit @draft}
     key={language.tag}
     on.submit={

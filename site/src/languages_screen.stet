@@ -29,7 +29,7 @@ view LanguagesScreen(edit tag: Text = "") at "/languages" in Shell {
   </header>
   <div class="columns">
     <div class="card"><tree_view.Rows tree={@tree} label="Fallbacks" style.max-height="70vh"/></div>
-    <section class="wide stack">
+    <section class="stack">
       <h2>{@chosen.settings.name} " " <code>{@chosen.tag}</code></h2>
       <Chain language={@chosen}/>
       if @is_developer and @all.size == 1 {

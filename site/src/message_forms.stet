@@ -14,7 +14,8 @@ pub view NewMessageDialog(screen: ScreenName? = none, on.close) {
     if screen is some(name) { new.screens.set([name]) }
   })
 
-  <dialog.Dialog aria-label="Enter a message" on.close={on.close()}>
+  // A stray click outside doesn't close this kind of dialog, and so can't lose what was typed.
+  <dialog.AlertDialog aria-label="Enter a message" on.close={on.close()}>
     <h2>"Enter a message"</h2>
     <form
       edits={edit @draft}
@@ -28,7 +29,7 @@ pub view NewMessageDialog(screen: ScreenName? = none, on.close) {
       <MessageFields details={edit @draft}/>
       <DialogButtons submit="Add" on.close={on.close()}/>
     </form>
-  </dialog.Dialog>
+  </dialog.AlertDialog>
 }
 
 // `current_count` is how many translations a rewrite would outdate.

@@ -24,7 +24,7 @@ view OverviewScreen() at "/" in Shell {
     </header>
     <Totals desk={@desk}/>
     <div class="columns">
-      <section class="wide"><h2>"Translate these first"</h2><Ranking top={@desk.top}/></section>
+      <section><h2>"Translate these first"</h2><Ranking top={@desk.top}/></section>
       <section>
         <h2>"Whole screens by language"</h2>
         <ul class="list progress">
@@ -111,7 +111,12 @@ view CoverageTable(desk: Overview) {
 }
 
 view CoverageCell(screen_id: Str, cell: Cell) {
-  <a class="cell" class.whole={cell.lacks == 0} href="/screens/{screen_id}?language={cell.tag}">
+  <a
+    class="cell"
+    class.whole={cell.lacks == 0}
+    class.untranslated={cell.is_original}
+    href="/screens/{screen_id}?language={cell.tag}"
+  >
     if cell.lacks == 0 {
       "Whole" <Icon name={icons.check}/>
     } else {

@@ -37,7 +37,7 @@ pub fn effect_of(gap: Gap) -> Text {
 
 pub view Byline(saved: Saved) {
   <small class="muted">
-    "Saved by {saved.author} " <RelativeTime at={saved.at} is_past={true}/>
+    "{saved.author} · " <RelativeTime at={saved.at} is_past={true}/>
   </small>
 }
 

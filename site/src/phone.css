@@ -13,6 +13,7 @@
   color: var(--foreground);
   font-size: .8125rem;
   line-height: 1.35;
+  text-align: start;
 }
 .phone.large { min-height: 29em; font-size: 1rem }
 .phone::before { content: ""; align-self: center; width: 4em; height: .5em; margin-block-end: 1em; border-radius: 1em; background: light-dark(#2b2a38, #55546a) }

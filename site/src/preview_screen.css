@@ -5,6 +5,6 @@
 .steps { margin: 0; padding: 0 .5rem; list-style: none }
 .steps > li { position: relative; display: grid; gap: .5rem; padding: 0 0 1.5rem 1.25rem; border-left: 2px solid var(--border) }
 .steps > li:last-child { border-color: transparent }
-.steps > li::before { content: ""; position: absolute; top: .15rem; left: calc(-.5rem - 1px); width: 1rem; height: 1rem; border: 2px solid var(--muted-foreground); border-radius: 50%; background: var(--background) }
+.steps > li::before { content: ""; position: absolute; top: 0; left: calc(-.5rem - 1px); width: 1rem; height: 1rem; border: 2px solid var(--muted-foreground); border-radius: 50%; background: var(--background) }
 .steps > .shown::before { border-color: var(--success); background: var(--success) }
-.lack { display: flex; align-items: baseline; gap: .5rem; overflow-wrap: anywhere }
+.lack { display: flex; align-items: baseline; gap: .5rem; margin: 0; overflow-wrap: anywhere }
