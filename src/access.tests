@@ -9,6 +9,7 @@ import ./messages { add_message }
 import ./people { invited }
 import ./screens { screen_id }
 import ./translations
+import ./sample
 
 // The team shares one product, so this is a test of roles. It finds each export by itself, and
 // fails if someone can use one that's above their role.
@@ -29,6 +30,8 @@ test "only developers can tell what a member's email address is" with scenarios 
       () => admin.post_call(Server.people.invite("Ann", "ann@example.com", :translator)),
       () => admin.post_call(Server.people.invite("Ann", "amy@example.com", :translator)),
     )
+
+    for outsider in [copy bo, anonymous()] { _ = outsider.post_call(Server.sample.load()) }
   })
 }
 

@@ -1,5 +1,5 @@
 // Setting up the product's languages, and who translates each.
-import calls { Edit }
+import calls { Edit, Seen }
 import unicode
 import server/backend { Staff, User }
 import ./access
@@ -18,6 +18,7 @@ pub data Language {
   settings: Settings,
   chain: List<Named>,
   translator_names: List<Text>,
+  translation_count: Int,
 }
 
 pub fn named(db: State, tag: Str) -> Named { Named { tag, name: access.language(db, tag).name } }
@@ -39,6 +40,7 @@ fn describe(db: State, tag: Str) -> Language {
     tag,
     chain: db.languages.chain(tag).map(step => named(db, step)),
     translator_names: settings.translator_ids.map(id => account.name_of(db, id)),
+    translation_count: db.translations.count_under(tag),
     settings,
   }
 }
@@ -74,6 +76,20 @@ export mutation update(_: Staff, edit db: State, tag: Text, change: Edit<Setting
 
   db.languages.rename(tag, settings.name)
   settings_of(db, tag)
+}
+
+// Its translations go too, so this is refused if any has been added since the developer looked.
+export mutation remove(_: Staff, edit db: State, tag: Text, translation_count: Seen<Int>) {
+  name = access.language(db, tag).name
+  if tag == db.languages.original { fail calls.invalid("The original can't be removed.") }
+  if db.languages.dependents(tag).first() is some(dependent) {
+    fail calls.invalid("{named(db, dependent).name} falls back on {name}. Change that first.")
+  }
+
+  translation_count.check_unchanged(db.translations.count_under(tag))
+  db.languages.remove(tag)
+  db.teams.remove(tag)
+  for message_id in db.messages.all().keys() { db.translations.remove((tag, message_id)) }
 }
 
 // A new desk assumes that the product is written in English.

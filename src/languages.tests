@@ -5,6 +5,7 @@ import server/scenarios { TestClient, kill, start }
 import ./account { signed_in }
 import ./main { play }
 import ./people { invited }
+import ./shop { Shop }
 
 // Canadian French falls back on French. French and German fall back on English.
 pub fn add_languages(developer: TestClient) {
@@ -106,6 +107,17 @@ test "someone whose invitation is withdrawn no longer translates anything" with 
   })
 }
 
+test "a language isn't removed from the middle of a chain, or with unseen work" with scenarios {
+  play(() => {
+    admin = Shop().admin
+    expect admin.send(Server.languages.remove("en", Seen.of(0))) fails e and e.kind is :invalid
+    expect admin.send(Server.languages.remove("fr", Seen.of(3))) fails e
+      and e.message == "Canadian French falls back on French. Change that first."
+    expect admin.send(Server.languages.remove("fr-CA", Seen.of(0))) fails e
+      and e.code == "changed_elsewhere"
+  })
+}
+
 // ## Through the page
 
 test "a developer adds a language, and gives it a fallback and a translator"
@@ -142,5 +154,19 @@ test "a fallback that would loop can't be chosen" with scenarios, test_tabs {
     add_languages(admin)
     tab = admin.open_tab("/languages?tag=fr")
     expect tab.texts(css("option[disabled]")) == ["Canadian French (would loop)"]
+  })
+}
+
+test "a language that's removed and added again starts with nothing" with scenarios, test_tabs {
+  play(() => {
+    shop = Shop()
+    tab = shop.admin.open_tab("/languages?tag=fr-CA")
+    tab.click("Remove")
+    expect tab.is_visible("1 translation will go too. This can't be undone.")
+    tab.click("Remove it")
+    shop.admin.send(Server.languages.add("fr-CA", "Canadian French", "fr"))
+    added = language(shop.admin, "fr-CA")
+    expect added.translation_count == 0 and added.translator_names.is_empty()
+    expect language(shop.admin, "fr").translation_count == 3
   })
 }

@@ -1,5 +1,5 @@
 // The product's messages, which developers enter in the original language.
-import calls { Edit }
+import calls { Edit, Seen }
 import fields
 import server/backend { Staff, Tx, User }
 import ./access
@@ -68,6 +68,24 @@ export mutation update(
   details = change.over(details_of(db, id))
   save(edit db, edit tx, id, details)
   details_of(db, id)
+}
+
+// Their translations go too, so this is refused if any has been added since the developer looked.
+export mutation delete(_: Staff, edit db: State, seen: Seen<List<Listed>>) {
+  targets = languages.translated(db)
+  seen.check_unchanged(seen.value.map(it => listed(db, it.id, access.message(db, it.id), targets)))
+  spec before = db.translations
+  for message in seen.value {
+    // State.rules needs to know that the only translations to change went with their messages.
+    invariant every key: (Text, Text) {
+      identical(db.translations.row(key), before.row(key))
+        or (db.translations.row(key) is none and db.messages.row(key.1) is none)
+    }
+
+    db.messages.remove(message.id)
+    screens.drop_everywhere(edit db, message.id)
+    for language in targets { db.translations.remove((language.tag, message.id)) }
+  }
 }
 
 fn details_of(db: State, id: Str) -> Details {

@@ -1,4 +1,4 @@
-import test_tabs { css }
+import test_tabs { css, in_row }
 import server/scenarios { TestClient, kill, start, wait }
 import ./account { signed_in }
 import ./main { play }
@@ -37,7 +37,7 @@ test "a message is added once, even if it's sent again after a restart" with sce
     start([])
     expect same_call.send(adding) == id
     expect admin.send(adding) fails e and e.message == "There's already a message called pay."
-    expect admin.open_tab("/messages").texts(css("tbody td")) == ["Pay now", "pay", "None", ""]
+    expect admin.open_tab("/messages").texts(css("tbody td")) == ["", "Pay now", "pay", "None", ""]
   })
 }
 
@@ -93,5 +93,27 @@ test "a developer is told what a rewrite will outdate" with scenarios, test_tabs
     expect tab.is_visible("This rewrite will outdate 2 translations.")
     tab.click("Save")
     expect tab.is_visible("Current in 0 of 3 languages.")
+  })
+}
+
+test "deleting messages takes their translations, but none that the developer wasn't told of"
+    with scenarios, test_tabs {
+  play(() => {
+    shop = Shop()
+    late = shop.saving("de", "pay", "Zahlen")
+    tab = shop.admin.open_tab("/messages")
+    for name in ["pay", "total"] { tab.click(in_row(name, css("input"))) }
+    tab.click("Delete selected")
+    expect tab.is_visible("1 translation will go too. This can't be undone.")
+    shop.translate("fr-CA", "pay", "Paie")
+    wait(2s)
+    tab.click("Delete")
+    expect tab.count(css("tbody tr")) == 6 and tab.has_text(css("body"), "changed since you saw")
+
+    tab.click("Delete selected")
+    expect tab.is_visible("2 translations will go too. This can't be undone.")
+    tab.click("Delete")
+    expect tab.count(css("tbody tr")) == 4 and shown(shop, "Checkout", "fr") == "fr: Retour"
+    expect shop.bo.send(late) fails e and e.message == "That message has been deleted."
   })
 }

@@ -36,6 +36,10 @@ pub fn set_showing(edit db: State, edit tx: Tx, message_id: Str, names: [ScreenN
   for id in wanted { append_message(edit db, id, message_id) }
 }
 
+pub fn drop_everywhere(edit db: State, message_id: Str) {
+  for link in showing(db, message_id) { drop_message(edit db, link.id, message_id) }
+}
+
 export query list(_: User, db: State) -> List<ScreenLink> { links(db) }
 
 export mutation add(_: Staff, edit db: State, edit tx: Tx, name: ScreenName) -> Text {

@@ -141,7 +141,7 @@ pub State is saved_state.Stored {
 
   // These also run on all the saved rows when a new release starts.
   fn invariants(before: State, after: State, edit checks: saved_state.Checks) {
-    State { messages, screens, translations, .. } = after
+    State { languages, messages, screens, translations, .. } = after
 
     lists_real_messages = screens.all_new_values(
       before.screens,
@@ -157,5 +157,17 @@ pub State is saved_state.Stored {
     })
 
     checks.guard_rule("nothing refers to a deleted message", leaves_no_trace)
+
+    has_its_subjects = translations.all_changes(before.translations, ((tag, id), _, saved) => {
+      saved is none or (languages.has(tag) and messages.has(id))
+    })
+
+    checks.guard_rule("a translation's language and message exist", has_its_subjects)
+
+    leaves_no_translations = before.languages.by_tag.all((tag, _) => {
+      languages.has(tag) or translations.count_under(tag) == 0
+    })
+
+    checks.guard_rule("a removed language has no translations", leaves_no_translations)
   }
 }

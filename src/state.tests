@@ -81,3 +81,14 @@ test "only a developer can give themselves a language as they write in it" {
 
   expect is_saved == (role is :developer)
 }
+
+test "a translation's language exists" {
+  italian = translation("Paga", "Pay now", "dev")
+  expect not is_allowed("dev", :developer, db => {
+    db.teams.put("it", ["dev"])
+    db.translations.put(("it", "pay"), italian)
+  })
+
+  expect is_allowed("dev", :developer, db => db.languages.remove("de"))
+  expect not is_allowed("dev", :developer, db => db.languages.remove("fr"))
+}

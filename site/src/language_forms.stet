@@ -1,4 +1,5 @@
 // The forms in which developers set up languages.
+import calls
 import editing { Draft }
 import text_search
 import widgets/combobox { MultiSelect, Option }
@@ -73,8 +74,25 @@ pub view LanguageEditor(language: Language, all: [Language]) {
       </label>
       <TranslatorsField ids={edit @draft.translator_ids}/>
     }
-    <footer><button>"Save"</button></footer>
+    <footer>
+      if language.settings.fallback is not none { <RemoveButton language={language}/> }
+      <button>"Save"</button>
+    </footer>
   </form>
+}
+
+view RemoveButton(language: Language) {
+  fn remove() {
+    (tag, count) = (language.tag, language.translation_count)
+    question = "Remove {language.settings.name}?"
+    detail = "{count.with_noun("translation", "translations")} will go too. This can't be undone."
+    if await dialog.confirm(question, detail: detail, accept: "Remove it", is_destructive: true) {
+      // allow(unchecked-edit): This is the very count that the question showed.
+      await Server.languages.remove(tag, calls.Seen.of(count))
+    }
+  }
+
+  <button type="button" class="ghost danger" on.click={await remove()}>"Remove"</button>
 }
 
 view TranslatorsField(edit ids: Draft<List<Text>>) {

@@ -1,5 +1,7 @@
 // Every message of the product.
+import calls
 import extra/data_table { DataTable, FilterOption }
+import widgets/dialog
 import ../../src/account
 import ../../src/messages { Listed }
 import ./layout { Shell }
@@ -20,7 +22,13 @@ view MessagesScreen() at "/messages" in Shell {
     data_table.column("screens", "Screens", cell_class: "wrap"),
     data_table.column("standing", "Translations", options: standings),
   ]
-  live table = data_table.table(@listed, message => message.id, @columns, default_sort: "name")
+  live table = data_table.table(
+    @listed,
+    message => message.id,
+    @columns,
+    default_sort: "name",
+    selectable: @is_developer,
+  )
   var is_adding = false
 
   <title>"Messages"</title>
@@ -46,8 +54,29 @@ view MessagesScreen() at "/messages" in Shell {
         else => <Tally message={message}/>
       }
     }
+    view buttons() {
+      if not @table.selected.is_empty() {
+        <DeleteButton chosen={@table.selected_rows()} on.deleted={@table.clear_selection()}/>
+      }
+    }
   </DataTable>
   if @is_adding { <NewMessageDialog on.close={@is_adding = false}/> }
+}
+
+view DeleteButton(chosen: List<Listed>, on.deleted) {
+  fn delete() {
+    // allow(unchecked-edit): The question is worded from these very rows.
+    seen = calls.Seen.of(chosen)
+    question = "Delete {chosen.size.with_noun("message", "messages")}?"
+    lost = chosen.sum(message => message.current + message.outdated)
+    detail = "{lost.with_noun("translation", "translations")} will go too. This can't be undone."
+    if await dialog.confirm(question, detail: detail, accept: "Delete", is_destructive: true) {
+      await Server.messages.delete(seen)
+      await on.deleted()
+    }
+  }
+
+  <button class="danger" on.click={await delete()}>"Delete selected"</button>
 }
 
 view Tally(message: Listed) {
