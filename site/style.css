@@ -25,3 +25,4 @@ fieldset[name=code] { display: contents }
 .two-lines small { color: var(--muted-foreground); font-weight: 400 }
 a.two-lines:hover { color: var(--primary-text) }
 .original { font-family: var(--font-heading); font-size: 1.5rem; line-height: 1.3 }
+dialog { --code-min-height: 12rem; --code-max-height: 40vh }

@@ -10,6 +10,7 @@ import ./people { invited }
 import ./screens { screen_id }
 import ./translations
 import ./sample
+import ./importing
 
 // The team shares one product, so this is a test of roles. It finds each export by itself, and
 // fails if someone can use one that's above their role.
@@ -79,6 +80,7 @@ fn use_the_desk(admin: TestClient, translator: TestClient, team: List<Text>, nam
   first = add_message(admin, "{name}.first", "First", [name])
   second = add_message(admin, "{name}.second", "Second", [name])
   admin.send(Server.screens.move(screen_id(admin, name), second, first))
+  _ = admin.send(Server.importing.add_all(`{"Gifts": {"wrap": "Wrap it"}}`))
 
   tag = name.first_bytes(3)
   admin.send(Server.languages.add(tag, name, "en"))

@@ -5,6 +5,7 @@ import ./account
 import ./account_mail
 import ./backlog
 import ./briefs
+import ./importing
 import ./languages
 import ./messages
 import ./overview
@@ -28,6 +29,7 @@ pub fn add(edit router: backend.Router) {
   account.add_routes(edit router)
   backlog.add_routes(edit router)
   briefs.add_routes(edit router)
+  importing.add_routes(edit router)
   languages.add_routes(edit router)
   messages.add_routes(edit router)
   overview.add_routes(edit router)

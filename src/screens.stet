@@ -25,9 +25,7 @@ pub fn showing(db: State, message_id: Str) -> List<ScreenLink> {
 // Puts a message on just these screens, and makes any that don't exist yet.
 pub fn set_showing(edit db: State, edit tx: Tx, message_id: Str, names: [ScreenName]) {
   var wanted = List<Text>()
-  for name in names {
-    wanted.push(id_called(db, name) else insert(edit db, edit tx, name))
-  }
+  for name in names { wanted.push(find_or_add(edit db, edit tx, name)) }
 
   for link in showing(db, message_id) {
     if not wanted.has(link.id) { drop_message(edit db, link.id, message_id) }
@@ -44,7 +42,7 @@ export query list(_: User, db: State) -> List<ScreenLink> { links(db) }
 
 export mutation add(_: Staff, edit db: State, edit tx: Tx, name: ScreenName) -> Text {
   if id_called(db, name) is not none { fail name_taken(name) }
-  insert(edit db, edit tx, name)
+  find_or_add(edit db, edit tx, name)
 }
 
 export mutation rename(_: Staff, edit db: State, id: Text, change: Edit<ScreenName>) -> ScreenName {
@@ -94,13 +92,14 @@ fn name_taken(name: Str) -> calls.CallError {
   calls.invalid("There's already a screen called {name}.")
 }
 
-fn insert(edit db: State, edit tx: Tx, name: ScreenName) -> Text {
+pub fn find_or_add(edit db: State, edit tx: Tx, name: ScreenName) -> Text {
+  if id_called(db, name) is some(found) { return found }
   id = tx.new_id()
   db.screens.insert(id, Screen { name })
   id
 }
 
-fn append_message(edit db: State, id: Str, message_id: Str) {
+pub fn append_message(edit db: State, id: Str, message_id: Str) {
   _ = db.screens.update(id, screen => {
     if not screen.message_ids.has(message_id) { screen.message_ids.push(message_id) }
   })

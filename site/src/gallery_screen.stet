@@ -1,10 +1,12 @@
 // Every screen, as one language's readers would see it.
+import icons { Icon }
 import router
 import widgets/dialog
 import ../../src/account
 import ../../src/languages
 import ../../src/previews { Gallery }
 import ../../src/screens
+import ./catalogs
 import ./layout { DialogButtons, Field, Shell }
 import ./parts { LanguageTabs }
 import ./phone { Phone, ShownIn }
@@ -19,6 +21,9 @@ view GalleryScreen(edit language: Text? = none) at "/screens" in Shell {
   <title>"Screens"</title>
   <header>
     <hgroup><h1>"Screens"</h1><p>{summary(@gallery)}</p></hgroup>
+    <button on.click={catalogs.download(@gallery)}>
+      <Icon name={icons.download}/>"Download {@tag}.json"
+    </button>
     if @is_developer {
       <button class="primary" on.click={@is_adding = true}>"Add a screen"</button>
     }

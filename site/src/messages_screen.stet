@@ -4,6 +4,7 @@ import extra/data_table { DataTable, FilterOption }
 import widgets/dialog
 import ../../src/account
 import ../../src/messages { Listed }
+import ./catalogs { ImportDialog }
 import ./layout { Shell }
 import ./message_forms { NewMessageDialog }
 
@@ -30,6 +31,7 @@ view MessagesScreen() at "/messages" in Shell {
     selectable: @is_developer,
   )
   var is_adding = false
+  var is_importing = false
 
   <title>"Messages"</title>
   <header>
@@ -38,6 +40,7 @@ view MessagesScreen() at "/messages" in Shell {
       <p>"The product's original wording, and the screens that share it."</p>
     </hgroup>
     if @is_developer {
+      <button on.click={@is_importing = true}>"Import"</button>
       <button class="primary" on.click={@is_adding = true}>"New message"</button>
     }
   </header>
@@ -60,6 +63,7 @@ view MessagesScreen() at "/messages" in Shell {
       }
     }
   </DataTable>
+  if @is_importing { <ImportDialog on.close={@is_importing = false}/> }
   if @is_adding { <NewMessageDialog on.close={@is_adding = false}/> }
 }
 
