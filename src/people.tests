@@ -64,3 +64,13 @@ test "an admin can disable another, even the first, but not themselves" with sce
     expect ann.send(Server.people.set_disabled(ann_id, true)) fails e and e.kind is :forbidden
   })
 }
+
+test "a visitor is asked to sign in, and a translator is told that People isn't for them"
+    with scenarios, test_tabs {
+  play(() => {
+    visitor = open_tab("/people", browser: "visitor")
+    expect visitor.is_visible("Whole Screen") and visitor.is_visible("Sign in")
+    expect invited("ann").0.open_tab("/people").texts(css("h1"))
+      == ["You don't have permission to do that."]
+  })
+}

@@ -25,7 +25,9 @@ pub view GettingStarted(desk: Overview, is_developer: Bool) {
     </div>
     if desk.may_load_sample {
       <div class="empty">
-        <p>"Or look around first, with a half-translated app for renting bikes."</p>
+        <p>
+          "Or look around first, with a half-translated app for renting bikes. It stays until you delete it."
+        </p>
         <button class="primary" on.click={await Server.sample.load()}>"Load the sample"</button>
       </div>
     }

@@ -4,5 +4,6 @@ footer { align-items: center }
 .rewrite { display: grid; gap: .5rem; padding: .875rem 1rem; border-radius: var(--radius); background: var(--warning-soft) }
 .rewrite > strong { color: var(--warning) }
 
-.contexts { display: grid; grid-template-columns: repeat(auto-fill, minmax(min(11rem, 44%), 1fr)); gap: 1rem }
-.contexts figure { display: grid; grid-row: span 2; grid-template: subgrid / minmax(0, 1fr); row-gap: .375rem; margin: 0 }
+.contexts { display: flex; gap: 1rem; padding-block-end: 1rem; overflow-x: auto }
+.contexts figure { display: grid; flex: none; grid-template: auto 1fr / 12.5rem; gap: .375rem; margin: 0 }
+.contexts figcaption { overflow: hidden; text-overflow: ellipsis; white-space: nowrap }
