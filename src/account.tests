@@ -64,3 +64,14 @@ test "nobody joins without the code that was mailed to their address" with scena
     expect anonymous().send(Server.account.sign_in("bo@example.com", "a-password")) fails _
   })
 }
+
+test "signing out clears every tab" with scenarios, test_tabs {
+  play(() => {
+    tab = open_tab("/")
+    sign_in_by_form(tab, "admin", "a-password")
+    other = open_tab("/messages")
+    other.click("Account menu")
+    other.click("Sign out")
+    expect tab.is_visible("Sign in") and not tab.is_visible("Account menu")
+  })
+}

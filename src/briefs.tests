@@ -1,8 +1,10 @@
 // The translators' workbench, through the page.
 import test_tabs { BrowserTab, css, role }
 import server/scenarios { becomes_true, wait }
+import ./languages { assign }
 import ./main { play }
 import ./messages { rewrite }
+import ./people { invited }
 import ./shop { Shop }
 
 with scenarios
@@ -132,5 +134,15 @@ test "someone else's language can be read but not written" with test_tabs {
     shop = Shop()
     tab = shop.bo.open_tab("/translate/fr-CA/{shop.id("basket")}")
     expect tab.is_visible("Ton panier") and tab.count(css("textarea")) == 0
+  })
+}
+
+test "someone with no language is told so, and with one goes straight to its queue" with test_tabs {
+  play(() => {
+    shop = Shop()
+    (cy, id) = invited("cy")
+    expect cy.open_tab("/translate").has_text(css(".empty"), "You don't translate any yet.")
+    assign(shop.admin, "de", [id])
+    expect cy.open_tab("/translate").address() == "/translate/de/{shop.id("back")}"
   })
 }

@@ -170,3 +170,14 @@ test "a language that's removed and added again starts with nothing" with scenar
     expect language(shop.admin, "fr").translation_count == 3
   })
 }
+
+test "a new desk's developer says which language the product is written in"
+    with scenarios, test_tabs {
+  play(() => {
+    tab = signed_in("admin").open_tab("/languages")
+    tab.type("Name", "Swedish")
+    tab.type("Tag", "sv")
+    tab.click("Set the original")
+    expect tab.texts(css("h2")) == ["Swedish sv"]
+  })
+}
