@@ -24,3 +24,14 @@
 | An admin | Also give roles, and disable anyone else |
 
 ## Other rules
+- A save from before a rewrite is refused, and what was typed stays. If a rewrite arrives while a message is open, its translator has to say that they've read it before they can save.
+- An outdated translation is kept, and is ranked as a missing one is. Saving it unchanged confirms it for the new wording.
+- Changing a message's name, note, look or screens outdates nothing.
+- A tie in a ranking goes to what would complete more screens, then to the language's name, and then to the older message. The overview shows the first eight that hold back a screen.
+- A translation has to have the same placeholders as its original, such as `{name}`, in any order.
+- A message is on a screen at most once. A screen with no messages is left out of every count.
+- Screens, and languages, can't have names that differ only in their capitals. Naming a screen that doesn't exist makes it.
+- The original starts as English, and can be replaced only while it's the only language. No other language's tag can change.
+- A language can't be removed while another falls back on it. Removing one, or deleting a message, deletes its translations, and is refused if their number has changed since the developer was asked. Deleting a screen keeps its messages.
+- An import adds all of its messages or none, and never rewrites one.
+- The sample loads only into an empty desk, and whoever loads it is given all of its languages.
