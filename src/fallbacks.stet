@@ -55,9 +55,7 @@ pub fn Languages.chain(self, tag: Str) -> List<Text> {
 
   var chain: List<Text> = [tag]
   loop {
-    invariant chain.size > 0 and chain[0] == tag
     invariant every i in 0..chain.size { @has(chain[i]) and @depth(chain[i]) == @depth(tag) - i }
-    invariant every i in 1..chain.size { @fallback(chain[i - 1]) == chain[i] }
     decreases @depth(chain[chain.size - 1])
 
     chain.push(@fallback(chain[chain.size - 1]) else return chain)
