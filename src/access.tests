@@ -32,7 +32,10 @@ test "only developers can tell what a member's email address is" with scenarios 
       () => admin.post_call(Server.people.invite("Ann", "amy@example.com", :translator)),
     )
 
-    for outsider in [copy bo, anonymous()] { _ = outsider.post_call(Server.sample.load()) }
+    for outsider in [copy bo, anonymous()] {
+      _ = outsider.post_call(Server.sample.load())
+      _ = outsider.post_call(Server.importing.add_all(`{"Mail": {"to": "ann@example.com"}}`))
+    }
   })
 }
 
