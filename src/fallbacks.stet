@@ -27,6 +27,8 @@ pub type Languages { pub readonly original: Text, pub readonly by_tag: Map<Text,
 pub Languages is store.Row
 
 pub fn Languages.new(original: Str, name: LanguageName) -> Languages {
+  claim result.original == original and result.by_tag.size == 1
+
   var by_tag = Map<Text, Language>()
   by_tag[original] = Language { name, fallback: none, depth: 0 }
   Languages { original, by_tag }
@@ -72,13 +74,27 @@ fn Languages.reaches(self, start: Str, tag: Str) -> Bool {
   start == tag or (@fallback(start) is some(next) and @reaches(next, tag))
 }
 
+proof fn reaches_follows_chain(languages: Languages, chain: [Text], tag: Str) {
+  require chain.size > 0 and chain[chain.size - 1] == languages.original
+  require every i in 1..chain.size { languages.fallback(chain[i - 1]) == chain[i] }
+  claim languages.reaches(chain[0], tag) == any along in chain { along == tag }
+
+  if chain.size > 1 { reaches_follows_chain(languages, chain[1..], tag) }
+}
+
 pub fn Languages.add(edit self, tag: Str, name: LanguageName, fallback: Str) {
   require not @has(tag) and @has(fallback)
+  claim @by_tag.get(tag)?.name == name and @fallback(tag) == fallback
+  claim @differs_only_at(old self, tag)
 
   @by_tag[tag] = Language { name, fallback, depth: @depth(fallback) + 1 }
 }
 
 pub fn Languages.rename(edit self, tag: Str, name: LanguageName) {
+  claim if old @has(tag) { @by_tag.get(tag)?.name == name } else { not @has(tag) }
+  claim @fallback(tag) == old @fallback(tag)
+  claim @differs_only_at(old self, tag)
+
   if edit @by_tag.get(tag) is some(language) { language.name = name }
 }
 
@@ -86,11 +102,12 @@ pub fn Languages.rename(edit self, tag: Str, name: LanguageName) {
 pub fn Languages.redirect(edit self, tag: Str, fallback: Str) -> Bool {
   require @has(tag) and @has(fallback) and tag != @original
   claim result == not old @reaches(fallback, tag)
+  claim result == not (old self).chain(fallback).has(tag)
   claim if result { @fallback(tag) == fallback } else { identical(self, old self) }
-  claim every other: Text {
-    other == tag or @fallback(other) == (old self).fallback(other)
-  }
+  claim @by_tag.get(tag)?.name == (old @by_tag).get(tag)?.name
+  claim @differs_only_at(old self, tag)
 
+  proof reaches_follows_chain(self, @chain(fallback), tag)
   if @reaches(fallback, tag) { return false }
 
   var by_tag = copy @by_tag
@@ -107,11 +124,24 @@ pub fn Languages.redirect(edit self, tag: Str, fallback: Str) -> Bool {
 
 // The languages that fall back directly on this one.
 pub fn Languages.dependents(self, tag: Str) -> List<Text> {
+  claim every other: Text { result.has(other) == (@fallback(other) == tag) }
+
   @by_tag.keys().filter(other => @fallback(other) == tag)
 }
 
 pub fn Languages.remove(edit self, tag: Str) {
   require tag != @original and @dependents(tag).is_empty()
+  claim not @has(tag)
+  claim @differs_only_at(old self, tag)
 
   @by_tag.retain((other, _) => other != tag)
+}
+
+// Whether no other language has come or gone, and each has the name and the fallback that it had.
+pub spec fn Languages.differs_only_at(self, was: Languages, tag: Str) -> Bool {
+  @original == was.original and every other: Text {
+    other == tag
+      or (@by_tag.get(other)?.name == was.by_tag.get(other)?.name
+        and @fallback(other) == was.fallback(other))
+  }
 }

@@ -55,6 +55,12 @@ export query mine(user: User, db: State) -> List<Named> {
 }
 
 export mutation add(_: Staff, edit db: State, tag: Tag, name: LanguageName, fallback: Text) {
+  claim if succeeds {
+    not (old db).languages.has(tag) and db.languages.fallback(tag) == fallback
+  }
+
+  claim db.languages.differs_only_at((old db).languages, tag)
+
   if db.languages.has(tag) {
     fail calls.invalid("There's already a language with the tag {tag}.", field: "tag")
   }
@@ -65,6 +71,12 @@ export mutation add(_: Staff, edit db: State, tag: Tag, name: LanguageName, fall
 }
 
 export mutation update(_: Staff, edit db: State, tag: Text, change: Edit<Settings>) -> Settings {
+  claim if succeeds {
+    db.languages.fallback(tag) == change.over(settings_of(old db, tag)).fallback
+  }
+
+  claim db.languages.differs_only_at((old db).languages, tag)
+
   settings = change.over(settings_of(db, tag))
   check_name_is_free(db, tag, settings.name)
   if tag != db.languages.original {
@@ -80,6 +92,9 @@ export mutation update(_: Staff, edit db: State, tag: Text, change: Edit<Setting
 
 // Its translations go too, so this is refused if any has been added since the developer looked.
 export mutation remove(_: Staff, edit db: State, tag: Text, translation_count: Seen<Int>) {
+  claim if succeeds { not db.languages.has(tag) }
+  claim db.languages.differs_only_at((old db).languages, tag)
+
   name = access.language(db, tag).name
   if tag == db.languages.original { fail calls.invalid("The original can't be removed.") }
   if db.languages.dependents(tag).first() is some(dependent) {
