@@ -42,6 +42,9 @@ pub fn names(wording: Str) -> List<Text> {
 
 // Says what's wrong if a translation drops a placeholder or makes one up.
 pub fn mismatch(original: Str, translation: Str) -> Text? {
+  claim (result is none)
+    == every name: Text { names(original).has(name) == names(translation).has(name) }
+
   (wanted, given) = (names(original), names(translation))
   if wanted.first_where(name => not given.has(name)) is some(dropped) {
     return "Keep {dropped} as it is, so that the product can fill it in."

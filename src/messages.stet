@@ -65,6 +65,13 @@ export mutation update(
   id: Text,
   change: Edit<Details>,
 ) -> Details {
+  claim if succeeds {
+    db.messages.row(id)?.original == change.over(details_of(old db, id)).original
+  }
+
+  // A rewrite can't carry a translation over to the new wording, even if its translator makes it.
+  claim identical(db.translations, (old db).translations)
+
   details = change.over(details_of(db, id))
   save(edit db, edit tx, id, details)
   details_of(db, id)

@@ -5,7 +5,7 @@ import server/backend { Tx, User }
 import ../share/placeholders
 import ./access
 import ./account
-import ./coverage { Status }
+import ./coverage { Status, is_covered }
 import ./languages { Named }
 import ./state { State, Translation, Wording }
 
@@ -39,12 +39,19 @@ export mutation save(
   source: Text,
   change: Edit<Text>,
 ) -> Text {
-  // What's saved is tied to the wording that the translator saw.
+  claim succeeds == is_good_save(old db, old tx.user_id, tag, message_id, source, change)
+
+  // What was typed is saved, and is tied to the wording that the translator saw.
+  claim if succeeds { result == change.over(saved_text(old db, tag, message_id)) }
   claim if succeeds {
     db.translations.row((tag, message_id)) is some(saved)
       and saved.text == result
       and saved.source == source
   }
+
+  // It counts at once, and nobody's other work is touched.
+  claim if succeeds { is_covered(db, tag, message_id) }
+  claim changes_only_translation(old db, db, tag, message_id)
 
   // A save from before a rewrite is refused, so it can't replace a newer translation either.
   claim if (old db).messages.row(message_id)?.original != source { fails }
@@ -68,6 +75,13 @@ export mutation save(
 }
 
 export mutation remove(edit db: State, edit tx: Tx, tag: Text, message_id: Text, text: Seen<Text>) {
+  claim succeeds
+    == ((old db).languages.has(tag)
+      and (old db).translates(old tx.user_id, tag)
+      and text.value == saved_text(old db, tag, message_id))
+  claim if succeeds { db.translations.row((tag, message_id)) is none }
+  claim changes_only_translation(old db, db, tag, message_id)
+
   access.check_translates(db, tx.user_id, tag)
   text.check_unchanged(saved_text(db, tag, message_id))
   db.translations.remove((tag, message_id))
@@ -83,6 +97,33 @@ fn checked(typed: Str, source: Str) -> Wording {
 }
 
 fn saved_text(db: State, tag: Str, message_id: Str) -> Text {
+  claim result == (db.translations.row((tag, message_id))?.text else "")
+
   saved = db.translations.get((tag, message_id)) else return ""
   saved.text
+}
+
+// ## The rules, for claims
+
+// `over` gives what was typed, unless someone else has saved since the translator looked.
+spec fn is_good_save(
+  db: State,
+  user_id: Str,
+  tag: Str,
+  message_id: Str,
+  source: Str,
+  change: Edit<Text>,
+) -> Bool {
+  db.languages.has(tag)
+    and db.translates(user_id, tag)
+    and db.messages.row(message_id)?.original == source
+    and change.over(saved_text(db, tag, message_id)) returns typed
+    and Wording.of(typed) is not none
+    and not unicode.trim(typed).is_empty()
+    and placeholders.mismatch(source, typed) is none
+}
+
+spec fn changes_only_translation(was: State, db: State, tag: Text, message_id: Text) -> Bool {
+  db.translations.differs_only_at(was.translations, (tag, message_id))
+    and identical(db, State { ..was, translations: db.translations })
 }

@@ -64,6 +64,33 @@ test "a save that races a rewrite isn't current, whichever wins" with scenarios 
   })
 }
 
+test "of two translators who save at once, one is told, and the other's is kept" with scenarios {
+  play(() => {
+    shop = Shop()
+    rivals = [(copy shop.ann, "ann", "Régler"), (copy shop.bo, "bo", "Acheter")]
+    saves = rivals.map(((_, _, text)) => shop.saving("fr", "pay", text))
+    replies = simulate(only: [], () => tasks.map_index(2, i => rivals[i].0.post_call(saves[i])))
+
+    winner = if replies[0].status() == 200 { 0 } else { 1 }
+    expect replies[winner].status() == 200 and replies[1 - winner].contains("changed_elsewhere")
+    saved = shop.entry("fr", "pay").saved
+    expect saved?.author == rivals[winner].1 and saved?.text == rivals[winner].2
+  })
+}
+
+test "a translation is saved just as it was typed, up to 2,000 characters" with scenarios {
+  play(() => {
+    shop = Shop()
+    for typed in [Text(" Merci\u{a0}!\n"), "é".repeat(2_000)] {
+      shop.translate("fr", "thanks", typed)
+      expect shop.entry("fr", "thanks").saved?.text == typed
+    }
+
+    expect shop.translate("fr", "thanks", "é".repeat(2_001)) fails e
+      and e.message == "Enter a translation of up to 2,000 characters."
+  })
+}
+
 test "a translation is saved once, even if the server crashes or its disk fails" with scenarios {
   set_time_limit(120s)
   play(() => {
