@@ -83,6 +83,8 @@ export mutation delete(_: Staff, edit db: State, seen: Seen<List<Listed>>) {
   seen.check_unchanged(seen.value.map(it => listed(db, it.id, access.message(db, it.id), targets)))
   spec before = db.translations
   for message in seen.value {
+    invariant if (old db).is_valid() { db.is_valid() }
+
     // State.rules needs to know that the only translations to change went with their messages.
     invariant every key: (Text, Text) {
       identical(db.translations.row(key), before.row(key))
@@ -107,6 +109,8 @@ pub fn insert(edit db: State, edit tx: Tx, details: Details) -> Text {
 }
 
 fn save(edit db: State, edit tx: Tx, id: Str, details: Details) {
+  claim if (old db).is_valid() { db.is_valid() }
+
   Details { name, original, kind, note, .. } = details
   if db.messages.find(it => it.name, name) is some((other, _)) and other != id {
     fail calls.invalid("There's already a message called {name}.", field: "name")

@@ -8,22 +8,43 @@ import ./state { Screen, ScreenName, State }
 // A screen, as a list or a link mentions it.
 pub data ScreenLink { key id: Text, name: ScreenName }
 
-fn by_name(links: [ScreenLink]) -> List<ScreenLink> {
-  links.sorted_by(link => unicode.name_key(link.name))
+fn by_name(rows: [(Text, Screen)]) -> List<ScreenLink> {
+  claim result.size == rows.size
+  claim every (id, _) in rows {
+    any link in result { link.id == id }
+  }
+
+  claim every link in result {
+    any (id, _) in rows { link.id == id }
+  }
+
+  unsorted = rows.map(((id, screen)) => ScreenLink { id, name: screen.name })
+  unsorted.sorted_by(link => unicode.name_key(link.name))
 }
 
-pub fn links(db: State) -> List<ScreenLink> {
-  by_name(db.screens.all().map(row => ScreenLink { id: row.key(), name: row.value().name }))
-}
+pub fn links(db: State) -> List<ScreenLink> { by_name(db.screens.all().to_list()) }
 
 // The screens that have this message on them.
 pub fn showing(db: State, message_id: Str) -> List<ScreenLink> {
-  rows = db.screens.all_with_key(it => it.message, message_id)
-  by_name(rows.map(row => ScreenLink { id: row.key(), name: row.value().name }))
+  claim every id: Text {
+    db.shows(id, message_id) == any link in result { link.id == id }
+  }
+
+  rows = db.screens.all_with_key(it => it.message, message_id).to_list()
+  prove every (id, _) in rows { db.shows(id, message_id) }
+  prove every id: Text {
+    if db.shows(id, message_id) {
+      any (other, _) in rows { other == id }
+    }
+  }
+
+  by_name(rows)
 }
 
 // Puts a message on just these screens, and makes any that don't exist yet.
 pub fn set_showing(edit db: State, edit tx: Tx, message_id: Str, names: [ScreenName]) {
+  claim keeps_other_messages(old db, db, message_id)
+
   var wanted = List<Text>()
   for name in names { wanted.push(find_or_add(edit db, edit tx, name)) }
 
@@ -35,7 +56,19 @@ pub fn set_showing(edit db: State, edit tx: Tx, message_id: Str, names: [ScreenN
 }
 
 pub fn drop_everywhere(edit db: State, message_id: Str) {
+  claim every id: Text { not db.shows(id, message_id) }
+  claim keeps_other_messages(old db, db, message_id)
+
   for link in showing(db, message_id) { drop_message(edit db, link.id, message_id) }
+}
+
+// Whether every other message is on just the screens that it was on.
+pub spec fn keeps_other_messages(was: State, db: State, message_id: Str) -> Bool {
+  every id: Text {
+    every other: Text {
+      other == message_id or db.shows(id, other) == was.shows(id, other)
+    }
+  }
 }
 
 export query list(_: User, db: State) -> List<ScreenLink> { links(db) }
@@ -100,11 +133,16 @@ pub fn find_or_add(edit db: State, edit tx: Tx, name: ScreenName) -> Text {
 }
 
 pub fn append_message(edit db: State, id: Str, message_id: Str) {
+  claim keeps_other_messages(old db, db, message_id)
+
   _ = db.screens.update(id, screen => {
     if not screen.message_ids.has(message_id) { screen.message_ids.push(message_id) }
   })
 }
 
 fn drop_message(edit db: State, id: Str, message_id: Str) {
+  claim not db.shows(id, message_id) and db.screens.differs_only_at((old db).screens, id)
+  claim keeps_other_messages(old db, db, message_id)
+
   _ = db.screens.update(id, screen => screen.message_ids.retain(other => other != message_id))
 }

@@ -42,6 +42,10 @@ pub data ScreenIndexes { name: store.Index<Text>, message: store.Index<Text> }
 
 pub ScreenIndexes is store.Indexes<Text, Screen> {
   fn add_keys(edit self, _id: Text, screen: Screen) {
+    claim every id: Text {
+      @message.has(id) == (old @message.has(id) or screen.message_ids.has(id))
+    }
+
     @name.add_unique(unicode.name_key(screen.name))
     for message_id in screen.message_ids { @message.add(message_id) }
   }
@@ -82,6 +86,27 @@ pub fn State.translates(self, user_id: Str, tag: Str) -> Bool {
   team = @teams.get(tag) else return false
   team.has(user_id)
 }
+
+fn State.has_messages(self, ids: [Text]) -> Bool {
+  claim result == every id in ids { @messages.row(id) is not none }
+
+  ids.all(id => @messages.has(id))
+}
+
+pub spec fn State.shows(self, screen_id: Str, message_id: Str) -> Bool {
+  @screens.row(screen_id) is some(screen) and any id in screen.message_ids { id == message_id }
+}
+
+// Every message on a screen exists. The previews rest on this, and `invariants` proves it.
+pub spec fn State.is_valid(self) -> Bool {
+  every screen_id: Text {
+    every id: Text {
+      if @shows(screen_id, id) { @messages.row(id) is not none }
+    }
+  }
+}
+
+pub proof fn new_state_is_valid() { claim State {}.is_valid() }
 
 pub const database = saved_state.Database<State>.new()
 
@@ -143,12 +168,16 @@ pub State is saved_state.Stored {
   fn invariants(before: State, after: State, edit checks: saved_state.Checks) {
     State { languages, messages, screens, translations, .. } = after
 
-    lists_real_messages = screens.all_new_values(
+    lists_real_messages =
+      screens.all_new_values(before.screens, it => it.message_ids, ids => after.has_messages(ids))
+    checks.guard_rule("a screen's messages exist", lists_real_messages)
+
+    has_no_repeats = screens.all_new_values(
       before.screens,
-      screen => screen.message_ids,
-      ids => ids.all(id => messages.has(id)) and Set.of(ids).size == ids.size,
+      it => it.message_ids,
+      ids => Set.of(ids).size == ids.size,
     )
-    checks.guard_rule("a screen's messages exist, and each is on it once", lists_real_messages)
+    checks.guard_rule("a message is on a screen at most once", has_no_repeats)
 
     leaves_no_trace = messages.all_changes(before.messages, (id, _, message) => {
       message is not none
@@ -169,5 +198,6 @@ pub State is saved_state.Stored {
     })
 
     checks.guard_rule("a removed language has no translations", leaves_no_translations)
+    proved require if before.is_valid() and checks.have_passed() { after.is_valid() }
   }
 }

@@ -45,6 +45,9 @@ test "only a developer can change the product" {
 test "a screen's messages exist, and each is on it once" {
   screen = Screen { name: "Basket", message_ids: ["pay", each("pay", "unknown")] }
   expect not is_allowed("dev", :developer, db => db.screens.put("basket", screen))
+
+  mended = Screen { ..screen, message_ids: ["pay"] }
+  expect is_allowed("dev", :developer, db => db.screens.put("basket", mended))
 }
 
 test "nothing refers to a deleted message" {
