@@ -22,6 +22,8 @@ pub fn status(db: State, tag: Str, message_id: Str) -> Status {
 }
 
 pub fn lacking(db: State, tag: Str, message_ids: [Text]) -> List<Text> {
+  claim result == message_ids.filter(id => not is_covered(db, tag, id))
+
   message_ids.filter(id => status(db, tag, id) is not :current)
 }
 

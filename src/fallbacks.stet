@@ -49,6 +49,7 @@ pub fn Languages.chain(self, tag: Str) -> List<Text> {
   claim terminates
   claim result.size > 0 and result[0] == tag and result[result.size - 1] == @original
   claim every i in 1..result.size { @fallback(result[i - 1]) == result[i] }
+  claim every along in result { @has(along) }
 
   // A chain never loops.
   claim every later in 0..result.size {

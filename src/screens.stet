@@ -22,7 +22,14 @@ fn by_name(rows: [(Text, Screen)]) -> List<ScreenLink> {
   unsorted.sorted_by(link => unicode.name_key(link.name))
 }
 
-pub fn links(db: State) -> List<ScreenLink> { by_name(db.screens.all().to_list()) }
+pub fn links(db: State) -> List<ScreenLink> {
+  claim result.size == db.screens.size()
+  claim every id: Text {
+    (db.screens.row(id) is not none) == any link in result { link.id == id }
+  }
+
+  by_name(db.screens.all().to_list())
+}
 
 // The screens that have this message on them.
 pub fn showing(db: State, message_id: Str) -> List<ScreenLink> {

@@ -87,7 +87,7 @@ pub fn State.translates(self, user_id: Str, tag: Str) -> Bool {
   team.has(user_id)
 }
 
-fn State.has_messages(self, ids: [Text]) -> Bool {
+pub fn State.has_messages(self, ids: [Text]) -> Bool {
   claim result == every id in ids { @messages.row(id) is not none }
 
   ids.all(id => @messages.has(id))
