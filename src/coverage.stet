@@ -16,6 +16,8 @@ pub fn wording(db: State, tag: Str, message_id: Str) -> Text? {
 
 pub fn status(db: State, tag: Str, message_id: Str) -> Status {
   claim (result is :current) == is_covered(db, tag, message_id)
+  claim result is :current
+    or (result is :missing) == (db.translations.row((tag, message_id)) is none)
 
   if wording(db, tag, message_id) is not none { return :current }
   if db.translations.has((tag, message_id)) { :outdated } else { :missing }
