@@ -25,6 +25,11 @@ pub fn named(db: State, tag: Str) -> Named { Named { tag, name: access.language(
 
 // Every language but the original, in order of name.
 pub fn translated(db: State) -> List<Named> {
+  claim succeeds and result.all_distinct(it => it.tag)
+  claim succeeds and every tag: Text {
+    (db.languages.has(tag) and tag != db.languages.original) == any it in result { it.tag == tag }
+  }
+
   tags = db.languages.by_tag.keys().filter(tag => tag != db.languages.original)
   tags.map(tag => named(db, tag)).sorted_by(language => unicode.name_key(language.name))
 }
