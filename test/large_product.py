@@ -6,31 +6,30 @@ import os
 import random
 import subprocess
 import time
+from collections import Counter
 from concurrent.futures import ThreadPoolExecutor
+from contextlib import contextmanager
 
-MESSAGES, SCREENS, LANGUAGES, TRANSLATIONS = 3000, 300, 20, 2000
 EMAIL, PASSWORD = "admin@example.com", "a-long-password"
-session = {}
+session, slowest = {}, {}
+
+
+# ## The server
 
 
 def call(export, **arguments):
+    start = time.monotonic()
     connection = http.client.HTTPConnection("127.0.0.1", int(os.environ["PORT"]), timeout=60)
     headers = {"content-type": "application/json", **session}
     connection.request("POST", f"/_calls/{export}", json.dumps(arguments), headers)
     reply = connection.getresponse()
     body = reply.read()
     connection.close()
+    slowest[export] = max(slowest.get(export, 0), time.monotonic() - start)
     assert reply.status == 200, (export, reply.status, body)
     if cookies := reply.headers.get_all("set-cookie"):
         session["cookie"] = "; ".join(cookie.split(";")[0] for cookie in cookies)
     return json.loads(body)
-
-
-def timed(export, **arguments):
-    start = time.monotonic()
-    result = call(export, **arguments)
-    print(f"{export} took {time.monotonic() - start:.2f} s")
-    return result
 
 
 def sign_in():
@@ -42,82 +41,236 @@ def sign_in():
     raise SystemExit("The server didn't start.")
 
 
-def add_screens():
-    """Each screen has messages of its own, and shares a few of the first twenty."""
-    names = [f"m{number}" for number in range(MESSAGES)]
-    screens = {
-        f"s{number}": list(dict.fromkeys(names[number::SCREENS] + random.sample(names[:20], 3)))
-        for number in range(SCREENS)
-    }
-    catalog = {screen: {name: f"en {name}" for name in on} for screen, on in screens.items()}
-    assert timed("importing/add_all", catalog=json.dumps(catalog)) == MESSAGES
-    return screens
+@contextmanager
+def serving(folder):
+    settings = {**os.environ, "ADMIN_EMAIL": EMAIL, "ADMIN_PASSWORD": PASSWORD, "DATA": folder}
+    with open("server.log", "a") as log:
+        with subprocess.Popen([os.environ["PROGRAM"]], env=settings, stderr=log) as server:
+            try:
+                sign_in()
+                yield
+            finally:
+                server.terminate()
 
 
-def add_languages():
-    """They make one long chain, which this returns with the original last."""
-    admin_id = call("people/list")[0]["id"]
-    chain = ["en"]
-    for letter in "abcdefghijklmnopqrstuvwxyz"[:LANGUAGES]:
-        tag = f"qa{letter}"
-        call("languages/add", tag=tag, name=tag, fallback=chain[0])
-        was = {"name": tag, "fallback": chain[0], "translator_ids": []}
-        now = {**was, "translator_ids": [admin_id]}
-        call("languages/update", tag=tag, change={"was": was, "now": now})
-        chain.insert(0, tag)
-    return chain
+# ## The model, which is written from SPEC.md and NOTES.md
 
 
-def translate(screens, chain):
-    """Translates some screens whole, and others all but one message."""
-    done = set()
-    while len(done) < TRANSLATIONS:
-        tag, names = random.choice(chain[:-1]), random.choice(list(screens.values()))
-        done.update((tag, name) for name in names[random.randrange(2):])
-    ids = {message["name"]: message["id"] for message in call("messages/list")}
+class Model:
+    def __init__(self):
+        self.fallbacks = {}  # by tag, for every language but English
+        self.language_names = {"en": "English"}
+        self.originals = {}  # by the message's name, oldest first
+        self.screens = {}  # the names of each one's messages
+        self.translations = {}  # (tag, name) gives (text, the original that it was made from)
 
-    def save(tag, name):
-        change = {"was": "", "now": f"{tag} {name}"}
-        call("translations/save", tag=tag, message_id=ids[name], source=f"en {name}", change=change)
+    def chain(self, tag):
+        return [tag] if tag == "en" else [tag] + self.chain(self.fallbacks[tag])
 
-    with ThreadPoolExecutor(8) as pool:
-        list(pool.map(save, *zip(*done)))
-    return done
+    def translated_tags(self):
+        return sorted(self.fallbacks, key=self.language_names.get)
+
+    def status(self, tag, name):
+        if tag == "en":
+            return "current"
+        if (tag, name) not in self.translations:
+            return "missing"
+        return "current" if self.translations[tag, name][1] == self.originals[name] else "outdated"
+
+    def wording(self, tag, name):
+        return self.originals[name] if tag == "en" else self.translations[tag, name][0]
+
+    def lacking(self, tag, names):
+        return [name for name in names if self.status(tag, name) != "current"]
+
+    def shown_in(self, tag, names):
+        return next(along for along in self.chain(tag) if not self.lacking(along, names))
+
+    def gaps(self, tag):
+        """Each is (holds back, completes, tag, name, status), with the oldest message first."""
+        lacks = [self.lacking(tag, names) for names in self.screens.values()]
+        held_back = Counter(name for names in lacks for name in names)
+        completed = Counter(names[0] for names in lacks if len(names) == 1)
+        return [
+            (held_back[name], completed[name], tag, name, self.status(tag, name))
+            for name in self.lacking(tag, self.originals)
+        ]
 
 
-def check(screens, chain, done):
-    def lacking(tag, names):
-        return [name for name in names if tag != "en" and (tag, name) not in done]
+def ranked(gaps):
+    return sorted(gaps, key=lambda gap: (-gap[0], -gap[1]))
 
-    previews = timed("previews/all", tag=chain[0])["previews"]
-    assert len(previews) == SCREENS
-    for preview in previews:
-        names = screens[preview["screen_name"]]
-        tag = next(tag for tag in chain if not lacking(tag, names))
-        assert [line["text"] for line in preview["lines"]] == [f"{tag} {name}" for name in names]
 
-    lacks = [lacking(chain[0], names) for names in screens.values()]
-    expected = {
-        name: (sum(name in lack for lack in lacks), lacks.count([name]))
-        for name in set().union(*lacks)
-    }
-    wanted = timed("backlog/queue", tag=chain[0])["wanted"]
-    ranks = {it["name"]: (it["gap"]["holds_back"], it["gap"]["completes"]) for it in wanted}
-    assert ranks == expected and len(wanted) == len(expected)
-    assert list(ranks.values()) == sorted(expected.values(), reverse=True)
+# ## Comparing the two
 
-    totals = timed("overview/get")["languages"]
-    assert sum(language["missing"] for language in totals) == MESSAGES * LANGUAGES - len(done)
-    assert sum(message["current"] for message in timed("messages/list")) == len(done)
+
+def compare(what, served, expected):
+    for position, (got, wanted) in enumerate(zip(served, expected)):
+        assert got == wanted, f"{what}, row {position}: the server has {got}, the model {wanted}"
+    assert len(served) == len(expected), f"{what}: {len(served)} rows, and not {len(expected)}"
+
+
+def served_gaps(wanted):
+    return [
+        (it["gap"]["holds_back"], it["gap"]["completes"], it["language"]["tag"], it["name"],
+         it["status"])
+        for it in wanted
+    ]
+
+
+def check_previews(model, tag):
+    served = [
+        (it["screen_name"], it["language"]["tag"], [line["text"] for line in it["lines"]])
+        for it in call("previews/all", tag=tag)["previews"]
+    ]
+    expected = []
+    for screen, names in sorted(model.screens.items()):
+        shown = model.shown_in(tag, names)
+        expected.append((screen, shown, [model.wording(shown, name) for name in names]))
+    compare(f"the previews for {tag}", served, expected)
+
+
+def check_queue(model, tag):
+    queue = call("backlog/queue", tag=tag)
+    compare(f"the ranking for {tag}", served_gaps(queue["wanted"]), ranked(model.gaps(tag)))
+    done = [name for name in sorted(model.originals) if model.status(tag, name) == "current"]
+    compare(
+        f"what's done in {tag}",
+        [(it["name"], it["translation"]) for it in queue["done"]],
+        [(name, model.wording(tag, name)) for name in done],
+    )
+
+
+def check_overview(model):
+    overview, tags = call("overview/get"), model.translated_tags()
+    holdups = [gap for tag in tags for gap in model.gaps(tag) if gap[0] > 0]
+    compare("the ranking across languages", served_gaps(overview["top"]), ranked(holdups)[:8])
+    screens = [(screen, names) for screen, names in sorted(model.screens.items()) if names]
+
+    def progress(tag):
+        statuses = Counter(model.status(tag, name) for name in model.originals)
+        return {
+            "language": {"tag": tag, "name": model.language_names[tag]},
+            "whole_screens": sum(not model.lacking(tag, names) for _, names in screens),
+            "missing": statuses["missing"],
+            "outdated": statuses["outdated"],
+        }
+
+    def cell(tag, names):
+        shown = model.shown_in(tag, names)
+        return {
+            "tag": tag,
+            "shown_in": model.language_names[shown],
+            "is_original": shown == "en",
+            "lacks": len(model.lacking(tag, names)),
+        }
+
+    compare("the totals", overview["languages"], [progress(tag) for tag in tags])
+    compare(
+        "the table of screens",
+        [(row["name"], row["cells"]) for row in overview["screens"]],
+        [(screen, [cell(tag, names) for tag in tags]) for screen, names in screens],
+    )
+
+
+def check_lists(model):
+    saved_counts = Counter(tag for tag, _ in model.translations)
+    compare(
+        "the languages",
+        [([along["tag"] for along in it["chain"]], it["translation_count"])
+         for it in call("languages/list")],
+        [(model.chain(tag), saved_counts[tag]) for tag in ["en"] + model.translated_tags()],
+    )
+
+    statuses, expected = ["current", "outdated", "missing"], []
+    for name, original in sorted(model.originals.items()):
+        counts = Counter(model.status(tag, name) for tag in model.fallbacks)
+        expected.append([name, original] + [counts[status] for status in statuses])
+    served = [[it[key] for key in ["name", "original"] + statuses] for it in call("messages/list")]
+    compare("the messages", served, expected)
+
+
+def check(model):
+    for tag in model.language_names:
+        check_previews(model, tag)
+        check_queue(model, tag)
+    check_overview(model)
+    check_lists(model)
+
+
+# ## Changing both
+
+
+class Desk:
+    """Makes each change on the server and in the model."""
+
+    def __init__(self, messages, screens, languages, translations, spread):
+        self.model = Model()
+        self.admin_id = call("people/list")[0]["id"]
+        self.import_screens(messages, screens)
+        for letter in "abcdefghijklmnopqrstuvwxyz"[:languages]:
+            self.add_language(f"qa{letter}", spread)
+        while len(self.model.translations) < translations:
+            self.translate_a_screen()
+
+    def import_screens(self, message_count, screen_count):
+        """Each screen has messages of its own, and shares a few of the first twenty."""
+        names, model = [f"m{number}" for number in range(message_count)], self.model
+        catalog = {}
+        for number in range(screen_count):
+            on_it = names[number::screen_count] + random.sample(names[:20], 3)
+            catalog[f"s{number}"] = {name: f"en {name}" for name in on_it}
+        assert call("importing/add_all", catalog=json.dumps(catalog)) == message_count
+        for screen, originals in catalog.items():
+            model.screens[screen] = list(originals)
+            model.originals.update(originals)
+        self.message_ids = {it["name"]: it["id"] for it in call("messages/list")}
+
+    def add_language(self, tag, spread):
+        """It falls back on one of the latest `spread` languages, so 1 makes a straight chain."""
+        fallback = random.choice(list(self.model.language_names)[-spread:])
+        name = self.new_language_name(tag)
+        call("languages/add", tag=tag, name=name, fallback=fallback)
+        self.model.fallbacks[tag], self.model.language_names[tag] = fallback, name
+        now = self.settings(tag)
+        call("languages/update", tag=tag, change={"was": {**now, "translator_ids": []}, "now": now})
+
+    def new_language_name(self, tag):
+        """Ties go by name, so names mustn't be in the order of their tags."""
+        return f"{random.choice('abcdefgh')}{tag}"
+
+    def settings(self, tag):
+        return {
+            "name": self.model.language_names[tag],
+            "fallback": self.model.fallbacks[tag],
+            "translator_ids": [self.admin_id],
+        }
+
+    def save(self, tag, name, source):
+        was, _ = self.model.translations.get((tag, name), ("", ""))
+        change, message_id = {"was": was, "now": f"{tag} for {source}"}, self.message_ids[name]
+        call("translations/save", tag=tag, message_id=message_id, source=source, change=change)
+        self.model.translations[tag, name] = (change["now"], source)
+
+    def translate_a_screen(self):
+        """Translates all of it, or all but one message."""
+        tag, screen = pick(self.model.fallbacks), pick(self.model.screens)
+        names = self.model.screens[screen][random.randrange(2):]
+        with ThreadPoolExecutor(8) as pool:
+            list(pool.map(lambda name: self.save(tag, name, self.model.originals[name]), names))
+
+
+def pick(items):
+    return random.choice(sorted(items))
 
 
 random.seed(1)
-settings = {**os.environ, "ADMIN_EMAIL": EMAIL, "ADMIN_PASSWORD": PASSWORD}
-with open("server.log", "w") as log:
-    with subprocess.Popen([os.environ["PROGRAM"]], env=settings, stderr=log) as server:
-        try:
-            sign_in()
-            product, languages = add_screens(), add_languages()
-            check(product, languages, translate(product, languages))
-        finally:
-            server.terminate()
+large = {"messages": 3000, "screens": 300, "languages": 20, "translations": 2000}
+with serving("straight"):
+    check(Desk(**large, spread=1).model)
+
+with serving("branching"):
+    check(Desk(**large, spread=3).model)
+
+for export, seconds in sorted(slowest.items()):
+    print(f"{export} took up to {seconds:.2f} s")
