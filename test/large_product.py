@@ -1,5 +1,5 @@
 #!/usr/bin/env python3
-"""Fills the built server with a large product, and compares its answers with a plain model's."""
+"""Changes a product on the built server, and compares its answers with a plain model's."""
 import http.client
 import json
 import os
@@ -11,13 +11,14 @@ from concurrent.futures import ThreadPoolExecutor
 from contextlib import contextmanager
 
 EMAIL, PASSWORD = "admin@example.com", "a-long-password"
-session, slowest = {}, {}
+session, slowest, happenings = {}, {}, Counter()
 
 
 # ## The server
 
 
-def call(export, **arguments):
+def call(export, refusal=None, **arguments):
+    """Expects the call to succeed, or else to be refused with the words in `refusal`."""
     start = time.monotonic()
     connection = http.client.HTTPConnection("127.0.0.1", int(os.environ["PORT"]), timeout=60)
     headers = {"content-type": "application/json", **session}
@@ -26,6 +27,10 @@ def call(export, **arguments):
     body = reply.read()
     connection.close()
     slowest[export] = max(slowest.get(export, 0), time.monotonic() - start)
+    if refusal:
+        assert reply.status == 400 and refusal in body.decode(), (export, reply.status, body)
+        happenings[refusal] += 1
+        return None
     assert reply.status == 200, (export, reply.status, body)
     if cookies := reply.headers.get_all("set-cookie"):
         session["cookie"] = "; ".join(cookie.split(";")[0] for cookie in cookies)
@@ -50,7 +55,7 @@ def serving(folder):
                 sign_in()
                 yield
             finally:
-                server.terminate()
+                server.kill()
 
 
 # ## The model, which is written from SPEC.md and NOTES.md
@@ -225,6 +230,7 @@ class Desk:
             model.screens[screen] = list(originals)
             model.originals.update(originals)
         self.message_ids = {it["name"]: it["id"] for it in call("messages/list")}
+        self.screen_ids = {it["name"]: it["id"] for it in call("screens/list")}
 
     def add_language(self, tag, spread):
         """It falls back on one of the latest `spread` languages, so 1 makes a straight chain."""
@@ -249,8 +255,11 @@ class Desk:
     def save(self, tag, name, source):
         was, _ = self.model.translations.get((tag, name), ("", ""))
         change, message_id = {"was": was, "now": f"{tag} for {source}"}, self.message_ids[name]
-        call("translations/save", tag=tag, message_id=message_id, source=source, change=change)
-        self.model.translations[tag, name] = (change["now"], source)
+        refusal = "was rewritten" if source != self.model.originals[name] else None
+        call("translations/save", refusal, tag=tag, message_id=message_id, source=source,
+             change=change)
+        if not refusal:
+            self.model.translations[tag, name] = (change["now"], source)
 
     def translate_a_screen(self):
         """Translates all of it, or all but one message."""
@@ -259,18 +268,134 @@ class Desk:
         with ThreadPoolExecutor(8) as pool:
             list(pool.map(lambda name: self.save(tag, name, self.model.originals[name]), names))
 
+    def remove_a_translation(self):
+        tag, name = pick(self.model.translations)
+        text, _ = self.model.translations.pop((tag, name))
+        call("translations/remove", tag=tag, message_id=self.message_ids[name], text=text)
+
+    def pick_message(self):
+        """The more screens that share a message, the likelier it is."""
+        uses = [name for names in self.model.screens.values() for name in names]
+        return random.choice(uses + list(self.model.originals))
+
+    def update_message(self, name, **fields):
+        message_id = self.message_ids[name]
+        was = call("messages/get", id=message_id)
+        call("messages/update", id=message_id, change={"was": was, "now": {**was, **fields}})
+
+    def rewrite_a_message(self):
+        """There are few wordings, so some rewrites undo others. A late save follows each one."""
+        name = self.pick_message()
+        before = self.model.originals[name]
+        after = pick({f"en {name}", f"En {name}", f"en {name} "} - {before})
+        self.update_message(name, original=after)
+        self.model.originals[name] = after
+        for tag in self.model.fallbacks:
+            happenings[f"{self.model.status(tag, name)} after a rewrite"] += 1
+        self.save(pick(self.model.fallbacks), name, before)
+
+    def replace_a_message(self):
+        """Deletes it, and adds one with the same name and words, which has to start afresh."""
+        name, model = self.pick_message(), self.model
+        listed = [it for it in call("messages/list") if it["name"] == name]
+        call("messages/delete", seen=listed)
+        original = model.originals.pop(name)
+        model.translations = {key: it for key, it in model.translations.items() if key[1] != name}
+        for names in model.screens.values():
+            names[:] = [other for other in names if other != name]
+
+        screens = random.sample(sorted(model.screens), random.randrange(4))
+        details = {"name": name, "original": original, "screens": screens}
+        self.message_ids[name] = call("messages/add", details=details)
+        model.originals[name] = original
+        for screen in screens:
+            model.screens[screen].append(name)
+
+    def choose_a_messages_screens(self):
+        name, screens = self.pick_message(), random.sample(sorted(self.model.screens), 2)
+        self.update_message(name, screens=screens)
+        for screen, names in self.model.screens.items():
+            if screen in screens and name not in names:
+                names.append(name)
+            elif screen not in screens and name in names:
+                names.remove(name)
+
+    def replace_a_screen(self):
+        """Deletes it, and adds an empty one."""
+        screen = pick(self.model.screens)
+        ids = [self.message_ids[name] for name in self.model.screens[screen]]
+        call("screens/delete", id=self.screen_ids[screen], message_ids=ids)
+        self.screen_ids[screen] = call("screens/add", name=screen)
+        self.model.screens[screen] = []
+
+    def redirect_a_language(self):
+        """Renames it in the same call, so a refusal has to leave its name alone too."""
+        tag, fallback = pick(self.model.fallbacks), pick(self.model.language_names)
+        was, name = self.settings(tag), self.new_language_name(tag)
+        refusal = "would make a loop" if tag in self.model.chain(fallback) else None
+        change = {"was": was, "now": {**was, "name": name, "fallback": fallback}}
+        call("languages/update", refusal, tag=tag, change=change)
+        if not refusal:
+            self.model.fallbacks[tag], self.model.language_names[tag] = fallback, name
+
+    def replace_a_language(self):
+        """Removes it, and adds one with the same tag, which has to start afresh."""
+        tag, model = pick(self.model.fallbacks), self.model
+        kept = {key: it for key, it in model.translations.items() if key[0] != tag}
+        refusal = "falls back on" if tag in model.fallbacks.values() else None
+        count = len(model.translations) - len(kept)
+        call("languages/remove", refusal, tag=tag, translation_count=count)
+        if not refusal:
+            happenings["removed a language"] += 1
+            del model.fallbacks[tag], model.language_names[tag]
+            model.translations = kept
+            self.add_language(tag, spread=3)
+
+    def change_something(self):
+        weights = {
+            self.translate_a_screen: 6,
+            self.remove_a_translation: 1 if self.model.translations else 0,
+            self.rewrite_a_message: 3,
+            self.replace_a_message: 1,
+            self.choose_a_messages_screens: 3,
+            self.replace_a_screen: 0.5,
+            self.redirect_a_language: 2,
+            self.replace_a_language: 0.5,
+        }
+        random.choices(list(weights), list(weights.values()))[0]()
+
 
 def pick(items):
     return random.choice(sorted(items))
 
 
-random.seed(1)
+def play(folder, product, rounds, changes_per_round):
+    """Compares at the start, after each round, and after killing and restarting the server."""
+    with serving(folder):
+        desk = Desk(**product)
+        check(desk.model)
+        for _ in range(rounds):
+            for _ in range(changes_per_round):
+                desk.change_something()
+            check(desk.model)
+    with serving(folder):
+        check(desk.model)
+
+
+random.seed(int(os.environ.get("SEED", 1)))
 large = {"messages": 3000, "screens": 300, "languages": 20, "translations": 2000}
+small = {"messages": 12, "screens": 6, "languages": 4, "translations": 24}
+
+# In a small product, changes often meet, and the ranking across languages keeps shifting.
+play("small", {**small, "spread": 3}, rounds=400, changes_per_round=1)
+play("branching", {**large, "spread": 3}, rounds=1, changes_per_round=400)
 with serving("straight"):
     check(Desk(**large, spread=1).model)
 
-with serving("branching"):
-    check(Desk(**large, spread=3).model)
+# So that a change to this script can't quietly stop trying these.
+for happening in ["outdated after a rewrite", "current after a rewrite", "was rewritten",
+                  "would make a loop", "falls back on", "removed a language"]:
+    assert happenings[happening] > 0, f"This never happened: {happening}"
 
 for export, seconds in sorted(slowest.items()):
     print(f"{export} took up to {seconds:.2f} s")
