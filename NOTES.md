@@ -28,6 +28,7 @@
 - An outdated translation is kept, and is ranked as a missing one is. Saving it unchanged confirms it for the new wording.
 - Changing a message's name, note, look or screens outdates nothing.
 - A tie in a ranking goes to what would complete more screens, then to the language's name, and then to the older message. The overview shows the first eight that hold back a screen.
+- A translation is saved just as it was typed, with any spaces at its ends. It can't be blank, or over 2,000 characters.
 - A translation has to have the same placeholders as its original, such as `{name}`, in any order.
 - A message is on a screen at most once. A screen with no messages is left out of every count.
 - Screens, and languages, can't have names that differ only in their capitals. Naming a screen that doesn't exist makes it.

@@ -97,7 +97,8 @@ pub spec fn State.shows(self, screen_id: Str, message_id: Str) -> Bool {
   @screens.row(screen_id) is some(screen) and any id in screen.message_ids { id == message_id }
 }
 
-// Every message on a screen exists. The previews rest on this, and `invariants` proves it.
+// Every message on a screen exists. The previews rest on this, and the last line of `invariants`
+// proves that its guards let no other state be saved.
 pub spec fn State.is_valid(self) -> Bool {
   every screen_id: Text {
     every id: Text {
