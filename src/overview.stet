@@ -83,6 +83,8 @@ fn most_wanted(take holdups: List<Wanted>) -> List<Wanted> {
 }
 
 fn screen_row(db: State, id: Str, targets: [Named]) -> ScreenRow? {
+  claim succeeds == (db.screens.row(id) is not none)
+
   screen = access.screen(db, id)
   if screen.message_ids.is_empty() { return none }
   cells = targets.map(language => cell(db, language.tag, screen.message_ids))
@@ -90,6 +92,8 @@ fn screen_row(db: State, id: Str, targets: [Named]) -> ScreenRow? {
 }
 
 fn cell(db: State, tag: Str, message_ids: [Text]) -> Cell {
+  claim succeeds
+
   shown = previews.shown_in(db, tag, message_ids)
   Cell {
     tag,
