@@ -20,7 +20,7 @@ Sign in at http://127.0.0.1:8081, and set up your product or press "Load the sam
 | **There always is a preview** of a screen and a language that exist. Neither query refuses one or panics, unless the store finds a fault in itself (src/previews.stet). That needs a screen's messages to exist, as they do in any state that can be saved (src/state.stet). | |
 | **A save is accepted exactly if** it's by one of the language's translators, the message still reads as the request says, the saved translation is still the one that they saw, and the text isn't blank or too long and has the right placeholders. It saves what was typed, for that original, and changes nothing else. Removing a translation changes nothing else either (src/translations.stet). | That the page names the wording which the translator read. Finding the placeholders in a text. The claims ask Stet's `Edit.over` what was typed and whether it's stale, so that's tested too. |
 | **A rewrite carries no translation over.** It saves the new wording and leaves every translation as it was (src/messages.stet). No mutation saves one for any original but today's (src/state.stet). | The statuses and counts on the pages for messages, and the workbench's hint. |
-| **A language's queue** has each message that it lacks once, and no others. Each has the right status, the number of screens that it's on and the number that it would complete, and they're in that order, largest first. Nothing outdated is listed as done (src/backlog.stet). | That a full tie goes to the older message, and that all that's done is listed. |
+| **A language's queue** has each message that it lacks once, and no others. Each has the right status, the number of screens that it's on and the number that it would complete. What holds back the most comes first, and then what completes the most. Nothing outdated is listed as done (src/backlog.stet). | That a full tie goes to the older message, and that all that's done is listed. |
 | **The overview's ranking** has up to eight missing or outdated translations that hold back a screen, each once, with the same figures and order. One is left out only for eight that hold back at least as many (src/overview.stet). | Full ties, which of those that hold back as many get the last places, and the totals. |
 | **Only developers change** messages, screens, languages and their translators. **Only a language's translators write in it,** under their own names, though its translations go with a deleted message or language. Both hold for every mutation (src/state.stet). | That visitors see nothing, and that translators can't see email addresses. |
 
