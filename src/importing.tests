@@ -57,3 +57,13 @@ test "a download has each screen in one language" with scenarios, test_tabs {
     expect bundle.at("Checkout").at("messages").at("back").text() == "Go back"
   })
 }
+
+test "Escape frees Tab from indenting, and doesn't lose the import" with scenarios, test_tabs {
+  play(() => {
+    tab = Shop().admin.open_tab("/messages")
+    tab.click("Import")
+    tab.type("JSON", `{"Gifts": {"wrap": "Wrap it"}}`)
+    for key in ["escape", "tab", "enter"] { tab.press(key) }
+    expect tab.is_visible("Imported 1 new message.")
+  })
+}
