@@ -1,5 +1,5 @@
 // Getting around the page, whichever screen is open.
-import test_tabs { css }
+import test_tabs { BrowserTab, css }
 import server/scenarios
 import ./account { signed_in }
 import ./main { play }
@@ -37,4 +37,50 @@ test "every link on every screen has an address" with test_tabs {
       }
     }
   })
+}
+
+test "the keyboard reaches the button that sends each form" with test_tabs {
+  set_time_limit(120s)
+  play(() => {
+    shop = Shop()
+    (pay, checkout) = (shop.id("pay"), screen_id(shop.admin, "Checkout"))
+
+    // Each has its address, and the buttons that open and send it.
+    forms: List<(Text, List<Text>)> = [
+      ("/screens", ["Add a screen", "Add"]),
+      ("/screens/{checkout}", ["Rename", "Save"]),
+      ("/messages", ["New message", "Add"]),
+      ("/messages", ["Import", "Import them"]),
+      ("/messages/{pay}", ["Save"]),
+      ("/languages", ["Add a language", "Add"]),
+      ("/languages?tag=fr", ["Save"]),
+      ("/people", ["Invite someone", "Invite"]),
+      ("/account", ["Change password"]),
+    ]
+
+    tab = shop.admin.open_tab("/")
+    for (address, buttons) in forms {
+      tab.visit(address)
+      for button in buttons {
+        expect tabs_to(tab, button)
+        tab.press("enter")
+      }
+    }
+
+    expect tabs_to(shop.ann.open_tab("/translate/fr/{pay}"), "Save")
+  })
+}
+
+// A field for code keeps Tab until Escape is pressed.
+fn tabs_to(tab: BrowserTab, button: Str) -> Bool {
+  for _ in 0..30 {
+    if tab.count(css("button:focus", text: button)) == 1 { return true }
+    was_in_textarea = tab.count(css("textarea:focus")) == 1
+    tab.press("tab")
+    if was_in_textarea and tab.count(css("textarea:focus")) == 1 {
+      for key in ["escape", "tab"] { tab.press(key) }
+    }
+  }
+
+  false
 }
