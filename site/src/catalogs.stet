@@ -26,7 +26,12 @@ pub view ImportDialog(on.close) {
         "Paste JSON with each screen's messages under its name. Screens share a message by repeating it."
       </p>
       <code>{example}</code>
-      <code_view.CodeField aria-label="JSON" language="json" value={edit @catalog}/>
+
+      // Escape is the keyboard's way out of this field, so it mustn't close the dialog.
+      <div on.keydown.escape.prevent={}>
+        <code_view.CodeField aria-label="JSON" language="json" value={edit @catalog}/>
+        <small class="muted wide-only">"Tab indents. To move on, press Escape and then Tab."</small>
+      </div>
       <DialogButtons submit="Import them" on.close={on.close()}/>
     </form>
   </dialog.AlertDialog>
