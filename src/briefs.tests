@@ -97,6 +97,25 @@ test "an outdated translation shows what changed, and can be saved as it is" wit
   })
 }
 
+// Opens one of two outdated translations. Saving it leads to the other, which is "pay".
+fn open_two_outdated(shop: Shop) -> BrowserTab {
+  rewrite(shop.admin, shop.id("basket"), "Your bag")
+  rewrite(shop.admin, shop.id("pay"), "Pay later")
+  shop.translate("fr", "thanks", "Merci")
+  shop.ann.open_tab("/translate/fr/{shop.id("basket")}")
+}
+
+test "pressing the shortcut twice doesn't confirm the next translation unread" with test_tabs {
+  play(() => {
+    shop = Shop()
+    tab = open_two_outdated(shop)
+    tab.type("In French", "Votre sac")
+    for _ in 0..2 { tab.press("ctrl+enter") }
+    expect shop.entry("fr", "basket").status is :current
+    expect shop.entry("fr", "pay").status is :outdated
+  })
+}
+
 test "a translator is asked before they replace what another has just saved" with test_tabs {
   play(() => {
     shop = Shop()
