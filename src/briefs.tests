@@ -97,22 +97,50 @@ test "an outdated translation shows what changed, and can be saved as it is" wit
   })
 }
 
-// Opens one of two outdated translations. Saving it leads to the other, which is "pay".
+// Opens one of two outdated translations, and updates it. Saving leads to the other, "pay".
 fn open_two_outdated(shop: Shop) -> BrowserTab {
   rewrite(shop.admin, shop.id("basket"), "Your bag")
   rewrite(shop.admin, shop.id("pay"), "Pay later")
   shop.translate("fr", "thanks", "Merci")
-  shop.ann.open_tab("/translate/fr/{shop.id("basket")}")
+  tab = shop.ann.open_tab("/translate/fr/{shop.id("basket")}")
+  tab.type("In French", "Votre sac")
+  tab
 }
 
 test "pressing the shortcut twice doesn't confirm the next translation unread" with test_tabs {
   play(() => {
     shop = Shop()
     tab = open_two_outdated(shop)
-    tab.type("In French", "Votre sac")
     for _ in 0..2 { tab.press("ctrl+enter") }
     expect shop.entry("fr", "basket").status is :current
     expect shop.entry("fr", "pay").status is :outdated
+  })
+}
+
+test "no press confirms a translation before there's been time to read it" with test_tabs {
+  set_time_limit(120s)
+  uses_mouse = each(true, false)
+
+  // The mouse's pause is shorter, since the clock also moves while its button is down.
+  short_pause = if uses_mouse { 200ms } else { 800ms }
+  pause = each(0s, short_pause, 2s)
+  play(() => {
+    shop = Shop()
+    tab = open_two_outdated(shop)
+    tab.hover("Save and go on")
+    for _ in 0..2 {
+      if uses_mouse {
+        tab.pointer_down()
+        tab.pointer_up()
+      } else {
+        tab.press("ctrl+enter")
+      }
+
+      wait(pause)
+    }
+
+    expect shop.entry("fr", "basket").status is :current
+    expect (shop.entry("fr", "pay").status is :current) == (pause > 1s)
   })
 }
 
