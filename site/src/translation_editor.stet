@@ -69,11 +69,24 @@ view TranslationForm(brief: Brief, source: Text, next: Href?) {
   // This is in the form's key, so that a reload doesn't put old typing under a new original.
   var first_source = source
 
+  // An outdated translation opens ready to save, so a press that was meant for the message before it
+  // would confirm it unread.
+  var has_just_opened = true
+  live is_too_soon = @has_just_opened
+    and brief.entry.status is :outdated
+    and brief.entry.saved?.text == @draft.text()
+
+  task allow_time_to_read {
+    await sleep(1s)
+    @has_just_opened = false
+  }
+
   <form
     edits={edit @draft}
     key="{brief.message_id} {@first_source}"
     on.keydown={if @listener.press(event, [save_command]) is not none { form.submit() }}
     on.submit={
+      if @is_too_soon { return }
       destination = copy next
       await Server.translations.save(@language.tag, brief.message_id, source, form)
       toasts.show("Saved {brief.name}.", kind: :success, duration: 2s)
@@ -101,7 +114,7 @@ view TranslationForm(brief: Brief, source: Text, next: Href?) {
       </p>
     }
     <footer>
-      <button class="primary" disabled={@is_behind}>
+      <button class="primary" disabled={@is_behind or @is_too_soon}>
         if next is none { "Save" } else { "Save and go on" }
       </button>
       <span class="wide-only"><shortcuts.KeyCaps keys={save_command.keys}/></span>
