@@ -58,6 +58,20 @@ test "a rewrite that arrives while someone types has to be read before they save
   })
 }
 
+test "typing for a rewrite that's then undone doesn't pass for the old wording" with test_tabs {
+  play(() => {
+    shop = Shop()
+    tab = shop.bo.open_tab("/translate/de/{shop.id("pay")}")
+    rewrite(shop.admin, shop.id("pay"), "Pay later")
+    expect becomes_true(2s, () => open_original(tab) == "Pay later")
+    for letter in "bald".chars { tab.press_in("In German", "{letter}") }
+    rewrite(shop.admin, shop.id("pay"), "Pay now")
+    expect becomes_true(2s, () => open_original(tab) == "Pay now")
+    tab.press("ctrl+enter")
+    expect shop.entry("de", "pay").status is :missing
+  })
+}
+
 test "a save that a rewrite overtakes is refused, and what was typed stays" with test_tabs {
   play(() => {
     shop = Shop()
