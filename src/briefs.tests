@@ -72,6 +72,33 @@ test "typing for a rewrite that's then undone doesn't pass for the old wording" 
   })
 }
 
+// Each letter is typed under the original that's just that letter, and each hint reads the same.
+test "only what was entered under an original is saved for it without a question" with test_tabs {
+  set_time_limit(120s)
+  (rewrites, uses_hint, reloads) = (each("b", "ba", "bca"), each(false, true), each(false, true))
+  play(() => {
+    shop = Shop()
+    rewrite(shop.admin, shop.id("pay"), "a")
+    tab = shop.ann.open_tab("/translate/fr-CA/{shop.id("pay")}")
+    tab.type("In Canadian French", "a")
+    for letter in rewrites.chars {
+      original: Text = "{letter}"
+      rewrite(shop.admin, shop.id("pay"), original)
+      shop.translate("fr", "pay", original)
+      wait(2s)
+      expect open_original(tab) == original
+      if original == "a" { continue }
+      tab.press_in("In Canadian French", original)
+      if uses_hint and tab.is_enabled("Start from French") { tab.click("Start from French") }
+    }
+
+    if reloads { tab.reload() }
+    tab.press_in("In Canadian French", "ctrl+enter")
+    expected: Text? = if rewrites.ends_with("a") { "a" } else { none }
+    expect shop.entry("fr-CA", "pay").saved?.text == expected
+  })
+}
+
 test "a save that a rewrite overtakes is refused, and what was typed stays" with test_tabs {
   play(() => {
     shop = Shop()
