@@ -24,7 +24,7 @@
 | An admin | Also give roles, and disable anyone else |
 
 ## Other rules
-- A save from before a rewrite is refused, and what was typed stays. If a rewrite arrives while a message is open, its translator has to say that they've read it before they can save.
+- A save from before a rewrite is refused, and what was typed stays. If a rewrite arrives while a message is open, its translator has to say that they've read it before they can type or save.
 - An outdated translation is kept, and is ranked as a missing one is. Saving it unchanged confirms it for the new wording, though not in the first second that it's open.
 - Changing a message's name, note, look or screens outdates nothing.
 - A tie in a ranking goes to what would complete more screens, then to the language's name, and then to the older message. The overview shows the first eight that hold back a screen.

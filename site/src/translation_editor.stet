@@ -62,6 +62,8 @@ const save_command = shortcuts.Command { id: 0, label: "Save", keys: "mod+enter"
 
 view TranslationForm(brief: Brief, source: Text, next: Href?) {
   live language = brief.entry.language
+
+  // Nothing can be entered meanwhile, or it would pass for `source` if the rewrite were undone.
   live is_behind = source != brief.original
   var draft = Draft.of(Text(brief.entry.saved?.text else ""))
   var listener = shortcuts.Listener()
@@ -100,6 +102,7 @@ view TranslationForm(brief: Brief, source: Text, next: Href?) {
           lang={@language.tag}
           dir={direction(@language.tag)}
           value={edit @draft}
+          readonly={@is_behind}
           required
           autofocus
         ></textarea>
@@ -107,7 +110,7 @@ view TranslationForm(brief: Brief, source: Text, next: Href?) {
     </div>
     if brief.hint is some(hint) {
       <p class="row hint">
-        <button type="button" class="small" on.click={@draft.set(hint.text)}>
+        <button type="button" class="small" disabled={@is_behind} on.click={@draft.set(hint.text)}>
           "Start from {hint.language.name}"
         </button>
         <span class="muted"><Words text={hint.text} tag={hint.language.tag}/></span>
