@@ -67,6 +67,26 @@ test "only a name in the outermost braces is a placeholder" {
   expect names(each("", `{}`, `{two words}`, `:-{ oh`)).is_empty()
 }
 
+test "a placeholder keeps its double braces" {
+  expect mismatch(`Hi {{name}}`, each(`Salut {name}`, `Salut {{name}`))
+    == `Keep {{name}} as it is, so that the product can fill it in.`
+  expect mismatch(`Hi {name}`, each(`{{name}}`, `{{name}`, `{na{m}e}`)) is not none
+}
+
+test "a placeholder is found inside a plural" {
+  original = `{n, plural, one {{name} has a ride} other {{name} has # rides}}`
+  expect mismatch(original, `{n, plural, one {{nom} a un trajet} other {{nom} a # trajets}}`)
+    == `Keep {name} as it is, so that the product can fill it in.`
+}
+
+test "a stray brace doesn't hide what follows it" {
+  expect mismatch(`Sorry :-{ {name}`, "Pardon") is not none
+}
+
+test "a placeholder's name may have an accent or a dash" {
+  expect mismatch("Hi", each(`Salut {prénom}`, `Salut {first-name}`)) is not none
+}
+
 test "the pieces have all of the wording" (parts: List<(Text, Bool)>) {
   wording = parts.map(((text, opens)) => text + if opens { `{` } else { `}` }).join("")
   expect pieces(wording).map(piece => piece.text).join("") == wording
