@@ -29,7 +29,7 @@
 - Changing a message's name, note, look or screens outdates nothing.
 - A tie in a ranking goes to what would complete more screens, then to the language's name, and then to the older message. The overview shows the first eight that hold back a screen.
 - A translation is saved just as it was typed, with any spaces at its ends. It can't be blank, or over 2,000 characters.
-- A translation has to have the same placeholders as its original, such as `{name}`, in any order.
+- A translation has to have the same placeholders as its original, such as `{name}`, in any order. That includes those inside a plural, and `{{name}}` isn't `{name}`. A name has letters of any script, digits, and `_ . - $`.
 - A message is on a screen at most once. A screen with no messages is left out of every count.
 - Screens, and languages, can't have names that differ only in their capitals. Naming a screen that doesn't exist makes it.
 - The original starts as English, and can be replaced only while it's the only language. No other language's tag can change.

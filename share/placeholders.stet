@@ -1,40 +1,73 @@
 // Placeholders, such as {name}, which the product fills in as it runs.
+import unicode
 
-// A stretch of wording that's either all plain text, or one pair of braces and what's inside them.
+// A stretch of wording that's either all plain text, or one placeholder and what's inside it.
 pub data Piece { text: Text, placeholder: Text? = none }
 
+const opening_brace = ascii_set(`{`)
+
 pub fn pieces(wording: Str) -> List<Piece> {
-  var found = List<Piece>(), text = "", depth = 0
-  for c in wording.chars {
-    if c == '{' and depth == 0 { found.push(Piece { text: replace(edit text, "") }) }
-    text.push_char(c)
-    if c == '{' {
-      depth += 1
-    } else if c == '}' and depth > 0 {
-      depth -= 1
-      if depth == 0 { found.push(braced(replace(edit text, ""))) }
+  var found = List<Piece>(), plain_from = 0, at = 0
+  while wording[at..].find('{') is some(offset) {
+    start = at + offset
+    if leading_placeholder(wording[start..]) is some(piece) {
+      found.extend([Piece { text: wording[plain_from..start] }, piece])
+      at = start + piece.text.size
+      plain_from = at
+    } else {
+      at = wording.bytes.skip(start, opening_brace)
     }
   }
 
-  found.push(Piece { text })
+  found.push(Piece { text: wording[plain_from..] })
   found.filter(piece => not piece.text.is_empty())
 }
 
-// The name is the same in {count}, {{count}} and {count, plural, one {ride} other {rides}}.
-fn braced(text: Str) -> Piece {
-  inside = text.cut(',').0.replace(`{`, "").replace(`}`, "")
-  name = inside.trim()
-  is_name =
-    not name.is_empty() and name.bytes.all(c => c is 'a'..='z' | 'A'..='Z' | '0'..='9' | '_' | '.')
-  Piece { text, placeholder: if is_name { name } else { none } }
+// { n } and {n, plural, one {ride} other {rides}} are both {n}, but {{n}} is another placeholder.
+fn leading_placeholder(wording: Str) -> Piece? {
+  text = try leading_pair(wording)
+  depth = text.bytes.skip(0, opening_brace)
+  (opening, closing) = (text[..depth], `}`.repeat(depth))
+  inside = try text[depth..].strip_suffix(closing)
+  name = inside.cut(',').0.trim()
+  is_name = not name.is_empty()
+    and name.chars.all(c => unicode.is_word_char(c) or c is '_' | '.' | '-' | '$')
+  if is_name { Piece { text, placeholder: "{opening}{name}{closing}" } } else { none }
 }
 
-// Each placeholder once, written as {name}.
+// From the brace that `text` starts with to the one that closes it, if any does.
+fn leading_pair(text: Str) -> Str? {
+  var depth = 0
+  for at, c in text.bytes {
+    if c == '{' { depth += 1 }
+    if c == '}' { depth -= 1 }
+    if depth == 0 { return text[..at + 1] }
+  }
+
+  none
+}
+
+// The wordings that a placeholder chooses between, such as a plural's "ride" and "rides".
+fn choices(placeholder: Str) -> List<Text> {
+  var found = List<Text>(), rest = placeholder.cut(',').1 else ""
+  while rest.find('{') is some(start) {
+    choice = leading_pair(rest[start..]) else panic("a placeholder's braces are all closed")
+    found.push(choice[1..choice.size - 1])
+    rest = rest[start + choice.size..]
+  }
+
+  found
+}
+
+// Each placeholder once, written as {name} or {{name}}.
 pub fn names(wording: Str) -> List<Text> {
-  var found = List<Text>()
-  for piece in pieces(wording) {
-    name = "\{{piece.placeholder else continue}}"
-    if not found.has(name) { found.push(name) }
+  var found = List<Text>(), unread: List<Text> = [wording]
+  while unread.pop() is some(text) {
+    for piece in pieces(text) {
+      name = piece.placeholder else continue
+      if not found.has(name) { found.push(name) }
+      unread.append(choices(piece.text))
+    }
   }
 
   found
@@ -62,9 +95,10 @@ test "a translation may reorder and repeat placeholders, but not drop or invent 
     == `The original has no {nom}, so the product couldn't fill it in.`
 }
 
-test "only a name in the outermost braces is a placeholder" {
-  expect names(each(`{{ n }}`, `{n, plural, one {ride} other {rides}}`, `} {n}`)) == [`{n}`]
-  expect names(each("", `{}`, `{two words}`, `:-{ oh`)).is_empty()
+test "only a name is a placeholder, and a plural's choices aren't" {
+  expect names(`{{ n }}`) == [`{{n}}`]
+  expect names(each(`{n, plural, one {ride} other {rides}}`, `} {n}`)) == [`{n}`]
+  expect names(each("", `{}`, `{two words}`, `:-{ oh`, `{n, plural, one {a ride}`)).is_empty()
 }
 
 test "a placeholder keeps its double braces" {
