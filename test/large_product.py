@@ -392,6 +392,10 @@ play("branching", {**large, "spread": 3}, rounds=1, changes_per_round=400)
 with serving("straight"):
     check(Desk(**large, spread=1).model)
 
+# A catalog with no screens of its own comes in as one long screen.
+with serving("flat"):
+    check(Desk(messages=20_000, screens=1, languages=1, translations=0, spread=1).model)
+
 # So that a change to this script can't quietly stop trying these.
 for happening in ["outdated after a rewrite", "current after a rewrite", "was rewritten",
                   "would make a loop", "falls back on", "removed a language"]:
