@@ -60,6 +60,7 @@ view NavLink(section: Str, label: Str, children: view()) {
 
   // A hole in an address can't be empty.
   address: Href = if section.is_empty() { "/" } else { "/{section}" }
+
   <a href={address} aria-current={if @is_current { "page" }}>
     children() {label}
   </a>

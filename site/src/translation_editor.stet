@@ -71,8 +71,8 @@ view TranslationForm(brief: Brief, source: Text, next: Href?) {
   // This is in the form's key, so that a reload doesn't put old typing under a new original.
   var first_source = source
 
-  // An outdated translation opens ready to save, so a press that was meant for the message before it
-  // would confirm it unread.
+  // An outdated translation opens ready to save, so a press that was meant for the message before
+  // it would confirm it unread.
   var has_just_opened = true
   live is_too_soon = @has_just_opened
     and brief.entry.status is :outdated
