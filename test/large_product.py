@@ -294,15 +294,21 @@ class Desk:
             happenings[f"{self.model.status(tag, name)} after a rewrite"] += 1
         self.save(pick(self.model.fallbacks), name, before)
 
+    def delete_messages(self, doomed):
+        model = self.model
+        call("messages/delete", seen=[it for it in call("messages/list") if it["name"] in doomed])
+        model.originals = {name: it for name, it in model.originals.items() if name not in doomed}
+        model.translations = {
+            key: it for key, it in model.translations.items() if key[1] not in doomed
+        }
+        for names in model.screens.values():
+            names[:] = [name for name in names if name not in doomed]
+
     def replace_a_message(self):
         """Deletes it, and adds one with the same name and words, which has to start afresh."""
         name, model = self.pick_message(), self.model
-        listed = [it for it in call("messages/list") if it["name"] == name]
-        call("messages/delete", seen=listed)
-        original = model.originals.pop(name)
-        model.translations = {key: it for key, it in model.translations.items() if key[1] != name}
-        for names in model.screens.values():
-            names[:] = [other for other in names if other != name]
+        original = model.originals[name]
+        self.delete_messages({name})
 
         screens = random.sample(sorted(model.screens), random.randrange(4))
         details = {"name": name, "original": original, "screens": screens}
@@ -382,6 +388,24 @@ def play(folder, product, rounds, changes_per_round):
         check(desk.model)
 
 
+def play_lopsided(folder, messages, screens):
+    """At these sizes, work that grows with their square runs into the server's limit on CPU."""
+    with serving(folder):
+        desk = Desk(messages, screens, languages=1, translations=0, spread=1)
+        model, tag, name = desk.model, pick(desk.model.fallbacks), "m0"
+        catalog = {
+            screen: {name: model.originals[name] for name in names}
+            for screen, names in model.screens.items()
+        }
+        assert call("importing/add_all", catalog=json.dumps(catalog)) == 0
+        desk.save(tag, name, model.originals[name])
+        call("briefs/get", tag=tag, message_id=desk.message_ids[name])
+        call("previews/one", tag=tag, screen_id=desk.screen_ids["s0"])
+        desk.update_message(name, note="This is on many screens, or on a long one.")
+        desk.delete_messages(set(list(model.originals)[:10_000]))
+        check(model)
+
+
 random.seed(int(os.environ.get("SEED", 1)))
 large = {"messages": 3000, "screens": 300, "languages": 20, "translations": 2000}
 small = {"messages": 12, "screens": 6, "languages": 4, "translations": 24}
@@ -393,8 +417,8 @@ with serving("straight"):
     check(Desk(**large, spread=1).model)
 
 # A catalog with no screens of its own comes in as one long screen.
-with serving("flat"):
-    check(Desk(messages=20_000, screens=1, languages=1, translations=0, spread=1).model)
+play_lopsided("flat", messages=50_000, screens=1)
+play_lopsided("scattered", messages=12_000, screens=12_000)
 
 # So that a change to this script can't quietly stop trying these.
 for happening in ["outdated after a rewrite", "current after a rewrite", "was rewritten",
