@@ -14,13 +14,20 @@ export mutation add_all(_: Staff, edit db: State, edit tx: Tx, catalog: Text) ->
 
   count_before = db.messages.size()
   for screen, wordings in by_screen {
+    invariant if (old db).is_valid() { db.is_valid() }
+
     screen_name =
       ScreenName.of(screen) else fail calls.invalid("Name each screen in up to 80 characters.")
     screen_id = screens.find_or_add(edit db, edit tx, screen_name)
+    var message_ids = List<Text>()
     for name, original in wordings {
-      message_id = find_or_add(edit db, edit tx, checked(name, original))
-      screens.append_message(edit db, screen_id, message_id)
+      invariant if (old db).is_valid() { db.is_valid() }
+      invariant db.has_messages(message_ids)
+
+      message_ids.push(find_or_add(edit db, edit tx, checked(name, original)))
     }
+
+    screens.append_messages(edit db, screen_id, message_ids)
   }
 
   db.messages.size() - count_before

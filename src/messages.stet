@@ -81,6 +81,7 @@ export mutation update(
 export mutation delete(_: Staff, edit db: State, seen: Seen<List<Listed>>) {
   targets = languages.translated(db)
   seen.check_unchanged(seen.value.map(it => listed(db, it.id, access.message(db, it.id), targets)))
+  screens.drop_everywhere(edit db, seen.value.map(it => it.id))
   spec before = db.translations
   for message in seen.value {
     invariant if (old db).is_valid() { db.is_valid() }
@@ -92,7 +93,6 @@ export mutation delete(_: Staff, edit db: State, seen: Seen<List<Listed>>) {
     }
 
     db.messages.remove(message.id)
-    screens.drop_everywhere(edit db, message.id)
     for language in targets { db.translations.remove((language.tag, message.id)) }
   }
 }

@@ -33,11 +33,7 @@ export query all(_: User, db: State, tag: Text?) -> Gallery {
   spec asked_tag = tag else db.languages.original
 
   // These are the store's checks of itself, which come with any walk over a table.
-  claim never panics except [
-    store.panic_too_many_rows,
-    store.panic_key_has_wrong_type,
-    store.panic_missing_row,
-  ]
+  claim never panics except [store.panic_too_many_rows, store.panic_key_has_wrong_type]
   claim if db.is_valid() { succeeds == db.languages.has(asked_tag) }
   claim if succeeds {
     result.asked.tag == asked_tag and every it in result.previews { is_preview(db, asked_tag, it) }

@@ -8,17 +8,19 @@ import ./state { Screen, ScreenName, State }
 // A screen, as a list or a link mentions it.
 pub data ScreenLink { key id: Text, name: ScreenName }
 
-fn by_name(rows: [(Text, Screen)]) -> List<ScreenLink> {
-  claim result.size == rows.size
-  claim every (id, _) in rows {
-    any link in result { link.id == id }
+// This doesn't copy each screen's messages, of which there may be thousands.
+fn by_name(db: State, ids: [Text]) -> List<ScreenLink> {
+  proved require every id in ids { db.screens.row(id) is not none }
+  claim result.size == ids.size
+  claim every id: Text {
+    ids.has(id) == any link in result { link.id == id }
   }
 
-  claim every link in result {
-    any (id, _) in rows { link.id == id }
-  }
+  unsorted = ids.map(id => ScreenLink {
+    id,
+    name: db.screens.read(id, screen => copy screen.name) else panic("the screen exists"),
+  })
 
-  unsorted = rows.map(((id, screen)) => ScreenLink { id, name: screen.name })
   unsorted.sorted_by(link => unicode.name_key(link.name))
 }
 
@@ -28,7 +30,7 @@ pub fn links(db: State) -> List<ScreenLink> {
     (db.screens.row(id) is not none) == any link in result { link.id == id }
   }
 
-  by_name(db.screens.all().to_list())
+  by_name(db, db.screens.all().keys())
 }
 
 // The screens that have this message on them.
@@ -37,43 +39,49 @@ pub fn showing(db: State, message_id: Str) -> List<ScreenLink> {
     db.shows(id, message_id) == any link in result { link.id == id }
   }
 
-  rows = db.screens.all_with_key(it => it.message, message_id).to_list()
-  prove every (id, _) in rows { db.shows(id, message_id) }
-  prove every id: Text {
-    if db.shows(id, message_id) {
-      any (other, _) in rows { other == id }
-    }
-  }
-
-  by_name(rows)
+  by_name(db, db.screens.all_with_key(it => it.message, message_id).keys())
 }
 
 // Puts a message on just these screens, and makes any that don't exist yet.
 pub fn set_showing(edit db: State, edit tx: Tx, message_id: Str, names: [ScreenName]) {
-  claim keeps_other_messages(old db, db, message_id)
+  claim keeps_other_messages(old db, db, [message_id])
 
-  var wanted = List<Text>()
-  for name in names { wanted.push(find_or_add(edit db, edit tx, name)) }
+  var wanted = Set<Text>()
+  for name in names { wanted.add(find_or_add(edit db, edit tx, name)) }
 
   for link in showing(db, message_id) {
-    if not wanted.has(link.id) { drop_message(edit db, link.id, message_id) }
+    if not wanted.has(link.id) { drop_messages(edit db, link.id, Set.of([Text(message_id)])) }
   }
 
-  for id in wanted { append_message(edit db, id, message_id) }
+  for id in wanted { append_messages(edit db, id, [message_id]) }
 }
 
-pub fn drop_everywhere(edit db: State, message_id: Str) {
-  claim every id: Text { not db.shows(id, message_id) }
-  claim keeps_other_messages(old db, db, message_id)
+pub fn drop_everywhere(edit db: State, message_ids: [Text]) {
+  claim every id: Text {
+    every message_id in message_ids { not db.shows(id, message_id) }
+  }
 
-  for link in showing(db, message_id) { drop_message(edit db, link.id, message_id) }
+  claim keeps_other_messages(old db, db, message_ids)
+
+  dropped = Set.of(message_ids)
+  ids = db.screens.all().keys()
+  for at, id in ids {
+    invariant every other: Text {
+      every message_id: Text {
+        is_dropped = ids[..at].has(other) and dropped.has(message_id)
+        db.shows(other, message_id) == ((old db).shows(other, message_id) and not is_dropped)
+      }
+    }
+
+    drop_messages(edit db, id, dropped)
+  }
 }
 
 // Whether every other message is on just the screens that it was on.
-pub spec fn keeps_other_messages(was: State, db: State, message_id: Str) -> Bool {
+pub spec fn keeps_other_messages(was: State, db: State, message_ids: [Text]) -> Bool {
   every id: Text {
     every other: Text {
-      other == message_id or db.shows(id, other) == was.shows(id, other)
+      message_ids.has(other) or db.shows(id, other) == was.shows(id, other)
     }
   }
 }
@@ -101,11 +109,11 @@ export mutation delete(_: Staff, edit db: State, id: Text, message_ids: Seen<Lis
 
 export mutation put_on(_: Staff, edit db: State, id: Text, message_id: Text) {
   _ = (access.screen(db, id), access.message(db, message_id))
-  append_message(edit db, id, message_id)
+  append_messages(edit db, id, [message_id])
 }
 
 export mutation take_off(_: Staff, edit db: State, id: Text, message_id: Text) {
-  drop_message(edit db, id, message_id)
+  drop_messages(edit db, id, Set.of([message_id]))
 }
 
 // Moves a message to just before another, or else to the end. It goes by ids and not by positions,
@@ -139,17 +147,23 @@ pub fn find_or_add(edit db: State, edit tx: Tx, name: ScreenName) -> Text {
   id
 }
 
-pub fn append_message(edit db: State, id: Str, message_id: Str) {
-  claim keeps_other_messages(old db, db, message_id)
+// Each change to a screen indexes all of its messages again, so these two take many at once.
+pub fn append_messages(edit db: State, id: Str, message_ids: [Text]) {
+  claim keeps_other_messages(old db, db, message_ids)
 
   _ = db.screens.update(id, screen => {
-    if not screen.message_ids.has(message_id) { screen.message_ids.push(message_id) }
+    present = Set.of(screen.message_ids)
+    screen.message_ids.extend(message_ids.filter(message_id => not present.has(message_id)))
   })
 }
 
-fn drop_message(edit db: State, id: Str, message_id: Str) {
-  claim not db.shows(id, message_id) and db.screens.differs_only_at((old db).screens, id)
-  claim keeps_other_messages(old db, db, message_id)
+fn drop_messages(edit db: State, id: Str, dropped: Set<Text>) {
+  claim db.screens.differs_only_at((old db).screens, id)
+  claim every message_id: Text {
+    db.shows(id, message_id) == ((old db).shows(id, message_id) and not dropped.has(message_id))
+  }
 
-  _ = db.screens.update(id, screen => screen.message_ids.retain(other => other != message_id))
+  screen = db.screens.get(id) else return
+  kept = screen.message_ids.filter(message_id => not dropped.has(message_id))
+  if kept != screen.message_ids { db.screens.put(id, Screen { ..screen, message_ids: kept }) }
 }
