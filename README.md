@@ -15,11 +15,12 @@ Sign in at http://127.0.0.1:8081, and set up your product or press "Load the sam
 ## What's proved, and what's tested
 | Proved | Only tested |
 |-|-|
-| **A chain never loops,** and ends with the original, whatever code changes the languages. The test for a loop refuses a new fallback exactly if its chain leads back (src/fallbacks.stet). A language that's added or changed gets the fallback that was chosen. Adding, changing or removing one leaves the others' names and fallbacks alone (src/languages.stet). | That the forms pass on what the developer chose, and that a good request gets past the other checks, such as for a name that's taken. |
-| **A preview never mixes languages.** It has all of its screen's messages in order, in the first language that covers them along the chain of the one that was asked for. Each translation in it was made from today's original. The gallery has every screen once (src/previews.stet). | The gallery's order, the names of languages, how each line looks, and what a screen's page says that each language lacks. Which previews the workbench shows, and the overview's table of screens. |
+| **A chain never loops,** and ends with the original, whatever code changes the languages. The test for a loop refuses a new fallback exactly if its chain leads back (src/fallbacks.stet). A language that's added or changed gets the fallback that was chosen. Adding, changing or removing one leaves the others' names and fallbacks alone. A changed one gets just the translators who were chosen, and changing or removing it leaves the others' translators alone (src/languages.stet). | That the forms pass on what the developer chose, and that a good request gets past the other checks, such as for a name that's taken. |
+| **A preview never mixes languages.** It has all of its screen's messages in order, under their own names, in the first language that covers them along the chain of the one that was asked for. Each translation in it was made from today's original. The gallery has every screen once (src/previews.stet). | The gallery's order, the names of languages, how each line looks, and what a screen's page says that each language lacks. Which previews the workbench shows, and the overview's table of screens. |
 | **There always is a preview** of a screen and a language that exist. Neither query refuses one or panics, unless the store finds a fault in itself (src/previews.stet). That needs a screen's messages to exist, as they do in any state that can be saved (src/state.stet). | |
 | **A save is accepted exactly if** it's by one of the language's translators, the message still reads as the request says, the saved translation is still the one that they saw, and the text isn't blank or too long and has the right placeholders. It saves what was typed, for that original, and changes nothing else. Removing a translation changes nothing else either (src/translations.stet). | That the page names the wording which the translator read. Finding the placeholders in a text. The claims ask Stet's `Edit.over` what was typed and whether it's stale, so that's tested too. |
-| **A rewrite carries no translation over.** It saves the new wording and leaves every translation as it was (src/messages.stet). No mutation saves one for any original but today's (src/state.stet). | The statuses and counts on the pages for messages, and the workbench's hint. |
+| **A rewrite carries no translation over.** It saves the new wording and leaves every translation as it was (src/messages.stet). No mutation saves one for any original but today's (src/state.stet). An import changes no message or translation that's already there (src/importing.stet). | The statuses and counts on the pages for messages, and the workbench's hint. |
+| **A deletion takes nobody else's work.** Deleting messages leaves the other messages and their translations alone (src/messages.stet), and removing a language leaves the others' translations (src/languages.stet). | That either is refused if the number of translations has changed. |
 | **A language's queue** has each message that it lacks once, and no others. Each has the right status, the number of screens that it's on and the number that it would complete. What holds back the most comes first, and then what completes the most. Nothing outdated is listed as done (src/backlog.stet). | That a full tie goes to the older message, and that all that's done is listed. |
 | **The overview's ranking** has up to eight missing or outdated translations that hold back a screen, each once, with the same figures and order. One is left out only for eight that hold back at least as many (src/overview.stet). | Full ties, which of those that hold back as many get the last places, and the totals. |
 | **Only developers change** messages, screens, languages and their translators. **Only a language's translators write in it,** under their own names, though its translations go with a deleted message or language. Both hold for every mutation (src/state.stet). | That visitors see nothing, and that translators can't see email addresses. |
@@ -29,9 +30,9 @@ These are checked on every change, which saves nothing if one fails. That no mut
 - A translation's language and message exist, and nothing refers to a deleted message.
 - Only a developer sets someone else's name.
 
-The proofs take Stet's store at its word, and stop at what a query or a mutation returns. Nothing about the page is proved, nor are imports and downloads. Scenes in src/*.tests use the page as several people, with stale screens, races, lost replies and restarts.
+The proofs take Stet's store at its word, and stop at what a query or a mutation returns. Nothing about the page is proved, nor is what an import adds, or a download. That a new message's id is unused is checked on every call. Scenes in src/*.tests use the page as several people, with stale screens, races, lost replies and restarts.
 
-test/large_product.py compares the built server with a plain model: every language's previews and queue, the overview, and the lists of languages and messages. It translates, rewrites, redirects and deletes at random, and then kills and restarts the server. It does that on a small product, and on one of 3,000 messages, 300 screens and 20 languages. Set SEED to try other changes.
+test/large_product.py compares the built server with a plain model: every language's previews and queue, the overview, and the lists of languages and messages. It translates, rewrites, redirects and deletes at random, and then kills and restarts the server. It does that on a small product, and on one of 3,000 messages, 300 screens and 20 languages. It also imports, reads and deletes with 50,000 messages on one screen, and with 12,000 screens. Set SEED to try other changes.
 
 ## The code
 Start at src/state.stet, which has the data and its rules, and then read src/coverage.stet. The page is in site/, and what both sides use is in share/. No table is private, since the whole team reads every row. After changing a saved type, run `stet accept`.

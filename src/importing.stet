@@ -8,6 +8,10 @@ import ./state { MessageName, ScreenName, State, Wording }
 
 // `catalog` is JSON, with each screen's messages under its name. Returns how many were new.
 export mutation add_all(_: Staff, edit db: State, edit tx: Tx, catalog: Text) -> Int {
+  // It outdates nothing.
+  claim identical(db.translations, (old db).translations)
+  claim keeps_messages(old db, db)
+
   by_screen = json.decode<Map<Text, Map<Text, Text>>>(catalog) catch problem {
     fail calls.invalid("That isn't JSON in the shape of the example ({problem}).")
   }
@@ -15,6 +19,7 @@ export mutation add_all(_: Staff, edit db: State, edit tx: Tx, catalog: Text) ->
   count_before = db.messages.size()
   for screen, wordings in by_screen {
     invariant if (old db).is_valid() { db.is_valid() }
+    invariant keeps_messages(old db, db)
 
     screen_name =
       ScreenName.of(screen) else fail calls.invalid("Name each screen in up to 80 characters.")
@@ -22,6 +27,7 @@ export mutation add_all(_: Staff, edit db: State, edit tx: Tx, catalog: Text) ->
     var message_ids = List<Text>()
     for name, original in wordings {
       invariant if (old db).is_valid() { db.is_valid() }
+      invariant keeps_messages(old db, db)
       invariant db.has_messages(message_ids)
 
       message_ids.push(find_or_add(edit db, edit tx, checked(name, original)))
@@ -51,4 +57,10 @@ fn find_or_add(edit db: State, edit tx: Tx, details: Details) -> Text {
   }
 
   id
+}
+
+spec fn keeps_messages(was: State, db: State) -> Bool {
+  every id: Text {
+    was.messages.row(id) is none or identical(db.messages.row(id), was.messages.row(id))
+  }
 }

@@ -82,6 +82,13 @@ export mutation update(_: Staff, edit db: State, tag: Text, change: Edit<Setting
 
   claim db.languages.differs_only_at((old db).languages, tag)
 
+  // Just those who were chosen may write in it, and nobody gains or loses another language.
+  claim if succeeds and tag != db.languages.original {
+    db.teams.row(tag) == change.over(settings_of(old db, tag)).translator_ids
+  }
+
+  claim db.teams.differs_only_at((old db).teams, tag)
+
   settings = change.over(settings_of(db, tag))
   check_name_is_free(db, tag, settings.name)
   if tag != db.languages.original {
@@ -97,8 +104,12 @@ export mutation update(_: Staff, edit db: State, tag: Text, change: Edit<Setting
 
 // Its translations go too, so this is refused if any has been added since the developer looked.
 export mutation remove(_: Staff, edit db: State, tag: Text, translation_count: Seen<Int>) {
-  claim if succeeds { not db.languages.has(tag) }
+  claim if succeeds { not db.languages.has(tag) and db.teams.row(tag) is none }
   claim db.languages.differs_only_at((old db).languages, tag)
+  claim db.teams.differs_only_at((old db).teams, tag)
+  claim every key: (Text, Text) {
+    key.0 == tag or identical(db.translations.row(key), (old db).translations.row(key))
+  }
 
   name = access.language(db, tag).name
   if tag == db.languages.original { fail calls.invalid("The original can't be removed.") }

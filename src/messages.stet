@@ -79,6 +79,16 @@ export mutation update(
 
 // Their translations go too, so this is refused if any has been added since the developer looked.
 export mutation delete(_: Staff, edit db: State, seen: Seen<List<Listed>>) {
+  // State.rules would let any other message go too, and take its translations with it.
+  claim every id: Text {
+    seen.value.any(it => it.id == id) or identical(db.messages.row(id), (old db).messages.row(id))
+  }
+
+  claim every key: (Text, Text) {
+    seen.value.any(it => it.id == key.1)
+      or identical(db.translations.row(key), (old db).translations.row(key))
+  }
+
   targets = languages.translated(db)
   seen.check_unchanged(seen.value.map(it => listed(db, it.id, access.message(db, it.id), targets)))
   screens.drop_everywhere(edit db, seen.value.map(it => it.id))
@@ -104,6 +114,7 @@ fn details_of(db: State, id: Str) -> Details {
 
 pub fn insert(edit db: State, edit tx: Tx, details: Details) -> Text {
   id = tx.new_id()
+  if db.messages.has(id) { panic("a new id is unused") }
   save(edit db, edit tx, id, details)
   id
 }

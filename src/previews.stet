@@ -110,8 +110,16 @@ spec fn is_preview(db: State, tag: Str, it: Preview) -> Bool {
   // It never mixes languages, or shows a translation of words that have been rewritten.
   is_unmixed = every line in it.lines { says(db, it.language.tag, line.message_id, line.text) }
 
+  // A download files each line under its name.
+  is_labeled = every line in it.lines {
+    db.messages.row(line.message_id) is some(message)
+      and line.name == message.name
+      and line.kind == message.kind
+  }
+
   // It has all of the screen's messages in order, in the first language that covers them.
   is_unmixed
+    and is_labeled
     and it.screen_name == screen.name
     and it.lines.map(line => line.message_id) == screen.message_ids
     and db.languages.has(tag)
