@@ -4,6 +4,11 @@
 - **Does a translation count again if a rewrite is undone?** Here it does. It's tied to the exact words that its translator saw, so putting those words back restores it. Any other change, even a comma, outdates it.
 - **Is a screen held back if a close fallback covers it?** Here it is. A screen that Canadian French readers get in French is held back in Canadian French. A missing French message counts each of its screens once, however many languages fall back on French.
 - **Who may read the wording?** It may be unreleased, so people join by invitation alone. Everyone who has been invited reads all of it, and a server holds one product.
+- **Which placeholders does the product use?** Only names in braces are checked. A translation can drop `%s` or `{0:N2}`, or change a plural's own words, such as `plural` and `other`, and still count.
+- **Should a deletion be refused after any change to what it deletes?** Here a message or a language goes by the number of its translations, so one that was edited while the developer was being asked goes too. Removing a translation goes by its text, so one that has just been confirmed goes too.
+- **Should the original be harder to replace?** Here the sample sets it back to English without asking, and replacing it keeps the messages that were written in the old one.
+- **May a developer enable a translator whom an admin has disabled?** Here they may.
+- **Are rarer language tags needed?** `de-1996` and `en-x-pirate` are refused, and the misordered `zh-TW-Hant` is accepted as a language of its own.
 
 ## Rules that must always hold
 1. A previewed screen never mixes languages.
