@@ -49,7 +49,7 @@ const only_for_developers = """
   /_calls/* except /_calls/account/* /_calls/reset/* /_calls/session /_calls/sign_out
   /_calls/languages/list /_calls/messages/list /_calls/messages/get /_calls/screens/list
   /_calls/translations/* /_calls/previews/* /_calls/backlog/queue /_calls/briefs/get
-  /_calls/languages/mine /_calls/overview/get
+  /_calls/languages/mine /_calls/overview/get /_calls/sheet_downloads/get
   """
 
 const only_for_the_team = """

@@ -38,7 +38,7 @@ pub fn wanted(db: State, language: Named) -> List<Wanted> {
   })
 }
 
-fn done(db: State, tag: Str) -> List<Done> {
+pub fn done(db: State, tag: Str) -> List<Done> {
   claim every it in result { says(db, tag, it.message_id, it.translation) }
 
   var found = List<Done>()
@@ -54,7 +54,7 @@ fn done(db: State, tag: Str) -> List<Done> {
 // A smaller rank comes first.
 pub fn Gap.rank(self) -> (Int, Int) { (-@holds_back, -@completes) }
 
-fn ranked(db: State, tag: Str) -> List<Gap> {
+pub fn ranked(db: State, tag: Str) -> List<Gap> {
   claim every id: Text {
     is_lacking(db, tag, id) == any gap in result { gap.message_id == id }
   }

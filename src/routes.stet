@@ -14,6 +14,7 @@ import ./previews
 import ./reset
 import ./sample
 import ./screens
+import ./sheet_downloads
 import ./state { database }
 import ./translations
 
@@ -38,6 +39,7 @@ pub fn add(edit router: backend.Router) {
   reset.add_routes(edit router)
   sample.add_routes(edit router)
   screens.add_routes(edit router)
+  sheet_downloads.add_routes(edit router)
   translations.add_routes(edit router)
   backend.add_sign_out(edit router, database)
   router.background(() => account_mail.send_codes(database))

@@ -18,12 +18,19 @@ import ./translations
 // Ann translates both kinds of French, and Bo translates French and German.
 pub data Shop { admin: TestClient, ann: TestClient, bo: TestClient }
 
-pub fn Shop.new() -> Shop {
+// It has its people and languages, but no messages.
+pub fn Shop.empty() -> Shop {
   (admin, (ann, ann_id), (bo, bo_id)) = (signed_in("admin"), invited("ann"), invited("bo"))
   add_languages(admin)
   assign(admin, "fr", [ann_id, bo_id])
   assign(admin, "fr-CA", [ann_id])
   assign(admin, "de", [bo_id])
+  Shop { admin, ann, bo }
+}
+
+pub fn Shop.new() -> Shop {
+  shop = Shop.empty()
+  admin = shop.admin
   _ = add_message(admin, "basket", "Your basket", ["Basket"])
   _ = add_message(admin, "thanks", "Thank you", ["Receipt"])
   _ = add_message(admin, "total", `Total: {amount}`, ["Checkout", "Receipt"])
@@ -31,7 +38,6 @@ pub fn Shop.new() -> Shop {
   _ = add_message(admin, "back", "Go back", ["Basket", "Checkout", "Receipt"])
   _ = add_message(admin, "unused", "Coming soon", [])
 
-  shop = Shop { admin, ann, bo }
   shop.translate("fr", "back", "Retour")
   shop.translate("fr", "basket", "Votre panier")
   shop.translate("fr", "pay", "Payer")

@@ -96,7 +96,7 @@ fn checked(typed: Str, source: Str) -> Wording {
   fail calls.invalid("Enter a translation of up to 2,000 characters.")
 }
 
-fn saved_text(db: State, tag: Str, message_id: Str) -> Text {
+pub fn saved_text(db: State, tag: Str, message_id: Str) -> Text {
   claim result == (db.translations.row((tag, message_id))?.text else "")
 
   saved = db.translations.get((tag, message_id)) else return ""

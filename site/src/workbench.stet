@@ -8,6 +8,7 @@ import ../../src/briefs
 import ../../src/languages
 import ./layout { Shell }
 import ./parts { StatusBadge, effect_of }
+import ./spreadsheets { DownloadMenu }
 import ./translation_editor { TranslationEditor }
 
 view ChooseLanguage() at "/translate" in Shell {
@@ -38,6 +39,8 @@ type Shelf = wanted | done
 
 view Workbench(tag: Text, children: view()) at "/translate/{tag}" in Shell {
   live queue = await Server.backlog.queue(tag)
+  live all_languages = await Server.languages.list()
+  live is_original = @all_languages.first()?.tag == tag
   var shelf = Shelf.wanted
   var search = ""
 
@@ -48,6 +51,7 @@ view Workbench(tag: Text, children: view()) at "/translate/{tag}" in Shell {
       <p>"What holds back the most screens comes first."</p>
     </hgroup>
     <a class="button" href="/screens?language={tag}">"Preview its screens"</a>
+    if not @is_original { <DownloadMenu tag={tag}/> }
   </header>
   <div class="workbench">
     <article class="stack">children()</article>
