@@ -8,6 +8,7 @@ import ./main { play }
 import ./messages { add_message }
 import ./people { invited }
 import ./screens { screen_id }
+import ./sheet_uploads { upload, uploading }
 import ./translations
 import ./sample
 import ./importing
@@ -24,7 +25,9 @@ test "each route refuses the roles that may not use it" with scenarios {
 test "only developers can tell what a member's email address is" with scenarios {
   set_time_limit(5m)
   two_worlds.run(play, worlds => {
-    (admin, (bo, _)) = (signed_in("admin"), invited("bo"))
+    (admin, (bo, bo_id)) = (signed_in("admin"), invited("bo"))
+    admin.send(Server.languages.add("fr", "French", "en"))
+    assign(admin, "fr", [bo_id])
     _ = worlds.secretly_either(
       owner: admin,
       outsiders: [bo, anonymous()],
@@ -35,6 +38,7 @@ test "only developers can tell what a member's email address is" with scenarios 
     for outsider in [copy bo, anonymous()] {
       _ = outsider.post_call(Server.sample.load())
       _ = outsider.post_call(Server.importing.add_all(`{"Mail": {"to": "ann@example.com"}}`))
+      _ = outsider.post_call(uploading("fr", "name,original,fr\nto,To,ann@example.com"))
     }
   })
 }
@@ -49,7 +53,7 @@ const only_for_developers = """
   /_calls/* except /_calls/account/* /_calls/reset/* /_calls/session /_calls/sign_out
   /_calls/languages/list /_calls/messages/list /_calls/messages/get /_calls/screens/list
   /_calls/translations/* /_calls/previews/* /_calls/backlog/queue /_calls/briefs/get
-  /_calls/languages/mine /_calls/overview/get /_calls/sheet_downloads/get
+  /_calls/languages/mine /_calls/overview/get /_calls/sheet_downloads/get /_calls/sheet_uploads/*
   """
 
 const only_for_the_team = """
@@ -71,6 +75,7 @@ fn set_up_users(name: Str) -> Customer {
     refused: [
       (developer, only_for_admins),
       (developer, "/_calls/translations/* except /_calls/translations/of_message"),
+      (developer, "/_calls/sheet_uploads/*"),
       (translator, only_for_developers),
       (signed_out, only_for_the_team),
       (leaver, only_for_the_team),
@@ -91,4 +96,5 @@ fn use_the_desk(admin: TestClient, translator: TestClient, team: List<Text>, nam
   _ = translator.send(Server.translations.save(tag, first, "First", Edit.of("", "Premier")))
   _ = translator.send(Server.translations.save(tag, second, "Second", Edit.of("", "Deuxième")))
   translator.send(Server.translations.remove(tag, second, Seen.of("Deuxième")))
+  _ = upload(translator, "name,original,{tag}\n{name}.second,Second,Second", tag: tag)
 }

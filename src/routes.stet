@@ -15,6 +15,7 @@ import ./reset
 import ./sample
 import ./screens
 import ./sheet_downloads
+import ./sheet_uploads
 import ./state { database }
 import ./translations
 
@@ -40,6 +41,7 @@ pub fn add(edit router: backend.Router) {
   sample.add_routes(edit router)
   screens.add_routes(edit router)
   sheet_downloads.add_routes(edit router)
+  sheet_uploads.add_routes(edit router)
   translations.add_routes(edit router)
   backend.add_sign_out(edit router, database)
   router.background(() => account_mail.send_codes(database))

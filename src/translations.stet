@@ -87,7 +87,7 @@ export mutation remove(edit db: State, edit tx: Tx, tag: Text, message_id: Text,
   db.translations.remove((tag, message_id))
 }
 
-fn checked(typed: Str, source: Str) -> Wording {
+pub fn checked(typed: Str, source: Str) -> Wording {
   if Wording.of(typed) is some(text) and not unicode.trim(text).is_empty() {
     if placeholders.mismatch(source, text) is some(problem) { fail calls.invalid(problem) }
     return text
