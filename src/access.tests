@@ -8,7 +8,7 @@ import ./main { play }
 import ./messages { add_message }
 import ./people { invited }
 import ./screens { screen_id }
-import ./sheet_uploads { upload, uploading }
+import ./sheet_uploads { saving_ready, upload, uploading }
 import ./translations
 import ./sample
 import ./importing
@@ -96,5 +96,6 @@ fn use_the_desk(admin: TestClient, translator: TestClient, team: List<Text>, nam
   _ = translator.send(Server.translations.save(tag, first, "First", Edit.of("", "Premier")))
   _ = translator.send(Server.translations.save(tag, second, "Second", Edit.of("", "Deuxième")))
   translator.send(Server.translations.remove(tag, second, Seen.of("Deuxième")))
-  _ = upload(translator, "name,original,{tag}\n{name}.second,Second,Second", tag: tag)
+  reviewed = upload(translator, "name,original,{tag}\n{name}.second,Second,Second", tag: tag)
+  translator.send(saving_ready(reviewed))
 }

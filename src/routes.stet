@@ -26,6 +26,9 @@ pub fn config() -> http.Config {
   }
 }
 
+// A save sends a file's rows as JSON, which has six bytes for some characters, and names each cell.
+const upload_options = http.Options { max_body: 8 * sheet_uploads.max_file_bytes }
+
 // A file's add_routes serves its queries and mutations.
 pub fn add(edit router: backend.Router) {
   account.add_routes(edit router)
@@ -41,7 +44,7 @@ pub fn add(edit router: backend.Router) {
   sample.add_routes(edit router)
   screens.add_routes(edit router)
   sheet_downloads.add_routes(edit router)
-  sheet_uploads.add_routes(edit router)
+  router.with(upload_options, group => sheet_uploads.add_routes(edit group))
   translations.add_routes(edit router)
   backend.add_sign_out(edit router, database)
   router.background(() => account_mail.send_codes(database))

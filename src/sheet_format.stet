@@ -59,6 +59,8 @@ pub fn read(tag: Str, file: [u8]) -> List<Row> {
 
 // A row with no name doesn't repeat one.
 pub fn check_names_differ(rows: [Row]) {
+  claim succeeds == names_differ(rows)
+
   var numbers = Map<Text, Int>()
   for row in rows {
     if not row.name.is_empty() and numbers.get(row.name) is some(earlier) {
@@ -66,6 +68,12 @@ pub fn check_names_differ(rows: [Row]) {
     }
 
     numbers[row.name] = row.number
+  }
+}
+
+pub spec fn names_differ(rows: [Row]) -> Bool {
+  every later in 0..rows.size {
+    every earlier in 0..later { rows[later].name.is_empty() or rows[later].name != rows[earlier].name }
   }
 }
 

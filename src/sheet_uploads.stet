@@ -1,12 +1,12 @@
 // A language coming back from a spreadsheet. A review saves nothing, and the server doesn't keep
 // it.
 import calls { Upload }
-import server/backend { Request, User }
+import server/backend { Request, Tx, User }
 import ./access
 import ./coverage { is_covered }
 import ./languages { Named }
 import ./sheet_format { Row }
-import ./state { State, database }
+import ./state { State, Translation, Wording, database }
 import ./verdicts { Verdict, is_first_fit }
 
 // An upload has to have a limit, and this is twice what has to work.
@@ -54,5 +54,62 @@ fn review_rows(db: State, tag: Str, rows: [Row]) -> Review {
       lacking = coverage.lacking(db, tag, screen.message_ids)
       not lacking.is_empty() and lacking.all(id => ready_ids.has(id))
     }),
+  }
+}
+
+// `rows` are those that a review showed as ready. They come from the browser, and the desk may have
+// changed since, so each is judged again.
+export mutation save(edit db: State, edit tx: Tx, tag: Text, rows: List<Row>) {
+  claim succeeds == is_good_save(old db, old tx.user_id, tag, rows)
+
+  // Each is saved as it's written, under the uploader's name, and for the original in its own row.
+  claim if succeeds {
+    every row in rows { is_saved(old db, db, tag, row, old tx.user_id) }
+  }
+
+  // Nobody loses a translation that the file didn't have as saved, and nothing else changes.
+  claim replaces_only_saved(old db, db, tag, rows)
+  claim identical(db, State { ..old db, translations: db.translations })
+
+  access.check_translates(db, tx.user_id, tag)
+  sheet_format.check_names_differ(rows)
+  if not rows.all(row => verdicts.judge(db, tag, row) is :ready) {
+    fail calls.invalid("The desk has changed since this review, so nothing was saved.")
+      .with_code("stale_review")
+  }
+
+  for row in rows {
+    message_id = verdicts.message_id(db, row.name) else panic("a ready row has a message")
+    db.translations.put((tag, message_id), Translation {
+      text: Wording.of(row.translation) else panic("a ready row has wording"),
+      source: row.original,
+      author_id: tx.user_id,
+      saved_at: tx.now,
+    })
+  }
+}
+
+// ## The rules, for claims
+
+spec fn is_good_save(db: State, user_id: Str, tag: Str, rows: [Row]) -> Bool {
+  db.languages.has(tag)
+    and db.translates(user_id, tag)
+    and sheet_format.names_differ(rows)
+    and every row in rows { is_first_fit(db, tag, row, :ready) }
+}
+
+spec fn is_saved(was: State, db: State, tag: Str, row: Row, author_id: Str) -> Bool {
+  verdicts.message_id(was, row.name) is some(id)
+    and db.translations.row((tag, id)) is some(saved)
+    and saved.text == row.translation
+    and saved.source == row.original
+    and saved.author_id == author_id
+}
+
+spec fn replaces_only_saved(was: State, db: State, tag: Str, rows: [Row]) -> Bool {
+  every key: (Text, Text) {
+    (name, held) = (was.messages.row(key.1)?.name, was.translations.row(key)?.text else "")
+    identical(db.translations.row(key), was.translations.row(key))
+      or (key.0 == tag and any row in rows { name == row.name and held == row.saved })
   }
 }

@@ -1,8 +1,11 @@
 import csv
-import server/scenarios { TestClient, anonymous }
+import tasks
+import server/scenarios { TestClient, anonymous, kill, start, wait }
 import ./boutique { open_boutique }
+import ./languages { assign }
 import ./main { play }
-import ./messages { add_message, rewrite }
+import ./messages { Details, add_message, rewrite }
+import ./previews
 import ./screens
 import ./sheet_downloads { download }
 import ./shop { Shop }
@@ -128,5 +131,140 @@ test "a bad file is refused whole, and so is anyone but the language's translato
     expect upload(shop.bo, windows_1252) fails e and e.message.starts_with("Row 6 isn't in UTF-8.")
     expect upload(shop.admin, file) fails e and e.kind is :forbidden
     expect upload(anonymous(), file) fails e and e.kind is :signed_out
+  })
+}
+
+// ## Saving
+
+pub fn saving_ready(reviewed: Review) -> calls.ExportCall<()> {
+  ready = reviewed.rows.filter(it => it.verdict is :ready).map(it => it.row)
+  Server.sheet_uploads.save(reviewed.language.tag, ready)
+}
+
+// The languages of Cart, Checkout and Home.
+pub fn previewed(shop: Shop, tag: Text) -> List<Text> {
+  shop.admin.send(Server.previews.all(tag)).previews.map(it => it.language.tag)
+}
+
+// The French for pay, hello, sale and back.
+pub fn french(shop: Shop) -> Text {
+  described = ["pay", "hello", "sale", "back"].map(name => {
+    shop.entry("fr", name).saved.map(it => "{it.text} by {it.author}") else "none"
+  })
+
+  described.join(", ")
+}
+
+pub const french_before = "Acheter by ann, none, none, Retour by ann"
+pub const french_after = `Payer by bo, Salut {name} by bo, Soldes by bo, Retour by ann`
+
+test "a filled-in file makes its screens whole, but not until it's saved" {
+  play(() => {
+    shop = open_boutique()
+    file = filled_in(shop)
+    reviewed = upload(shop.bo, file)
+    expect reviewed.verdicts() == [:ready, :ready, :ready] and reviewed.completes == 3
+    expect previewed(shop, "fr") == ["en", "en", "en"] and french(shop) == french_before
+
+    shop.bo.send(saving_ready(reviewed))
+    kill()
+    start([])
+    for tag in ["fr", "fr-CA"] { expect previewed(shop, tag) == ["fr", "fr", "fr"] }
+    expect previewed(shop, "de") == ["en", "en", "en"] and french(shop) == french_after
+    expect upload(shop.bo, file).verdicts() == [:unchanged, :unchanged, :unchanged]
+  })
+}
+
+test "a row that repeats an outdated translation confirms it" {
+  play(() => {
+    shop = open_boutique()
+    shop.bo.send(saving_ready(upload(shop.bo, filled_in(shop, pay: "Acheter"))))
+    expect shop.entry("fr", "pay").status is :current and french(shop).starts_with("Acheter by bo")
+  })
+}
+
+test "a rewrite stops its row, and all of a save that was reviewed before it" {
+  play(() => {
+    shop = open_boutique()
+    file = filled_in(shop)
+    early = upload(shop.bo, file)
+    rewrite(shop.admin, shop.id("pay"), "Pay later")
+    expect shop.bo.send(saving_ready(early)) fails e and e.code == "stale_review"
+    expect french(shop) == french_before
+
+    fresh = upload(shop.bo, file)
+    expect fresh.verdicts() == [:rewritten("Pay later"), :ready, :ready] and fresh.completes == 1
+    shop.bo.send(saving_ready(fresh))
+    expect previewed(shop, "fr") == ["en", "en", "fr"]
+  })
+}
+
+test "a rival's translation stays, and stops all of a save that was reviewed before it" {
+  play(() => {
+    shop = open_boutique()
+    file = filled_in(shop)
+    early = upload(shop.bo, file)
+    (text, verdict) = each(
+      (`Bonjour {name}`, Verdict.conflict(`Bonjour {name}`)),
+      (`Salut {name}`, Verdict.unchanged),
+    )
+    shop.translate("fr", "hello", text)
+    rivals = shop.entry("fr", "hello")
+    expect shop.bo.send(saving_ready(early)) fails e and e.code == "stale_review"
+    expect french(shop) == "Acheter by ann, {text} by ann, none, Retour by ann"
+
+    wait(1m)
+    fresh = upload(shop.bo, file)
+    expect fresh.verdicts() == [:ready, verdict, :ready] and fresh.completes == 2
+    shop.bo.send(saving_ready(fresh))
+    expect shop.entry("fr", "hello") == rivals and previewed(shop, "fr") == ["fr", "fr", "fr"]
+  })
+}
+
+test "a save is refused if it has a name twice, or its language has been taken away" {
+  play(() => {
+    shop = open_boutique()
+    reviewed = upload(shop.bo, filled_in(shop))
+    twice = Review { ..reviewed, rows: reviewed.rows + reviewed.rows }
+    expect shop.bo.send(saving_ready(twice)) fails e and e.message.contains("repeats the name")
+    assign(shop.admin, "fr", [])
+    expect shop.bo.send(saving_ready(reviewed)) fails e and e.kind is :forbidden
+    expect french(shop) == french_before
+  })
+}
+
+test "a save that races a rewrite and a rival keeps all of its rows or none" {
+  set_time_limit(120s)
+  play(() => {
+    shop = open_boutique()
+    seen = shop.admin.send(Server.messages.get(shop.id("pay")))
+    change = calls.Edit.of(seen, Details { ..seen, original: "Pay later" })
+    rewriting = Server.messages.update(shop.id("pay"), change)
+    typing = shop.saving("fr", "hello", `Bonjour {name}`)
+    saving = saving_ready(upload(shop.bo, filled_in(shop)))
+    replies = simulate(only: [], () => tasks.map_index(3, i => match i {
+      0 => shop.bo.post_call(saving)
+      1 => shop.ann.post_call(typing)
+      else => shop.admin.post_call(rewriting)
+    }))
+
+    is_kept = replies[0].status() == 200
+    rivals = `Acheter by ann, Bonjour {name} by ann, none, Retour by ann`
+    expect is_kept != (replies[1].status() == 200)
+    expect french(shop) == if is_kept { french_after } else { rivals }
+    expect shop.entry("fr", "pay").status is :outdated
+  })
+}
+
+test "a save keeps all of its rows or none, even if the server crashes or its disk fails" {
+  set_time_limit(120s)
+  play(() => {
+    shop = open_boutique()
+    same_call = shop.bo.with_header("idempotency-key", "k1")
+    saving = saving_ready(upload(shop.bo, filled_in(shop)))
+    _ = simulate(() => same_call.post_call(saving))
+    expect french(shop) == french_before or french(shop) == french_after
+    same_call.send(saving)
+    expect french(shop) == french_after
   })
 }
