@@ -72,7 +72,7 @@ test "the keyboard reaches the button that sends each form" with test_tabs {
 }
 
 // A field for code keeps Tab until Escape is pressed.
-fn tabs_to(tab: BrowserTab, button: Str) -> Bool {
+pub fn tabs_to(tab: BrowserTab, button: Str) -> Bool {
   for _ in 0..30 {
     if tab.count(css("button:focus", text: button)) == 1 { return true }
     was_in_textarea = tab.count(css("textarea:focus")) == 1

@@ -1,6 +1,7 @@
 // The server's routes.
 import server/backend
 import server/http
+import ../share/sheet_limits { max_file_bytes }
 import ./account
 import ./account_mail
 import ./backlog
@@ -27,7 +28,7 @@ pub fn config() -> http.Config {
 }
 
 // A save sends a file's rows as JSON, which has six bytes for some characters, and names each cell.
-const upload_options = http.Options { max_body: 8 * sheet_uploads.max_file_bytes }
+const upload_options = http.Options { max_body: 8 * max_file_bytes }
 
 // A file's add_routes serves its queries and mutations.
 pub fn add(edit router: backend.Router) {

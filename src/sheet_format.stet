@@ -73,7 +73,9 @@ pub fn check_names_differ(rows: [Row]) {
 
 pub spec fn names_differ(rows: [Row]) -> Bool {
   every later in 0..rows.size {
-    every earlier in 0..later { rows[later].name.is_empty() or rows[later].name != rows[earlier].name }
+    every earlier in 0..later {
+      rows[later].name.is_empty() or rows[later].name != rows[earlier].name
+    }
   }
 }
 

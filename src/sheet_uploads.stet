@@ -1,7 +1,9 @@
 // A language coming back from a spreadsheet. A review saves nothing, and the server doesn't keep
 // it.
 import calls { Upload }
+import fields
 import server/backend { Request, Tx, User }
+import ../share/sheet_limits { max_file_bytes }
 import ./access
 import ./coverage { is_covered }
 import ./languages { Named }
@@ -9,10 +11,9 @@ import ./sheet_format { Row }
 import ./state { State, Translation, Wording, database }
 import ./verdicts { Verdict, is_first_fit }
 
-// An upload has to have a limit, and this is twice what has to work.
-pub const max_file_bytes = 10_000_000
-
 pub data Judged { row: Row, verdict: Verdict, message_id: Text? }
+
+pub Judged is fields.Fields
 
 // `completes` is how many more screens the ready rows would make whole.
 pub data Review { language: Named, original_tag: Text, rows: List<Judged>, completes: Int }

@@ -34,7 +34,9 @@ pub fn judge(db: State, tag: Str, row: Row) -> Verdict {
 
 pub fn message_id(db: State, name: Text) -> Text? {
   claim if result is some(id) { db.messages.row(id)?.name == name }
-  claim if result is none { every id: Text { db.messages.row(id)?.name != name } }
+  claim if result is none {
+    every id: Text { db.messages.row(id)?.name != name }
+  }
 
   (id, _) = try db.messages.find(it => it.name, name)
   id

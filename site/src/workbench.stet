@@ -6,10 +6,11 @@ import widgets/tabs
 import ../../src/backlog { Queue }
 import ../../src/briefs
 import ../../src/languages
+import ./download_menu { DownloadMenu }
 import ./layout { Shell }
 import ./parts { StatusBadge, effect_of }
-import ./spreadsheets { DownloadMenu }
 import ./translation_editor { TranslationEditor }
+import ./upload_review { UploadButton, UploadStatus }
 
 view ChooseLanguage() at "/translate" in Shell {
   live mine = await Server.languages.mine()
@@ -41,6 +42,7 @@ view Workbench(tag: Text, children: view()) at "/translate/{tag}" in Shell {
   live queue = await Server.backlog.queue(tag)
   live all_languages = await Server.languages.list()
   live is_original = @all_languages.first()?.tag == tag
+  live mine = await Server.languages.mine()
   var shelf = Shelf.wanted
   var search = ""
 
@@ -52,7 +54,9 @@ view Workbench(tag: Text, children: view()) at "/translate/{tag}" in Shell {
     </hgroup>
     <a class="button" href="/screens?language={tag}">"Preview its screens"</a>
     if not @is_original { <DownloadMenu tag={tag}/> }
+    if @mine.any(it => it.tag == tag) { <UploadButton tag={tag}/> }
   </header>
+  <UploadStatus tag={tag}/>
   <div class="workbench">
     <article class="stack">children()</article>
     <aside class="stack">

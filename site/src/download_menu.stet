@@ -1,4 +1,4 @@
-// Taking a language out as a spreadsheet, and bringing it back.
+// Taking a language out as a spreadsheet.
 import icons { Icon }
 import widgets/menus
 import ../../src/sheet_downloads { Scope }
