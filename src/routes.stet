@@ -27,8 +27,8 @@ pub fn config() -> http.Config {
   }
 }
 
-// A save sends a file's rows as JSON, which has six bytes for some characters, and names each cell.
-const upload_options = http.Options { max_body: 8 * max_file_bytes }
+// A save sends a file's rows as JSON, which names each cell and escapes some characters.
+const upload_options = http.Options { max_body: 3 * max_file_bytes, memory: 512 << 20 }
 
 // A file's add_routes serves its queries and mutations.
 pub fn add(edit router: backend.Router) {

@@ -110,8 +110,8 @@ test "a refused file, an untouched one and a cancelled one save nothing" with te
   play(() => {
     shop = open_boutique()
     tab = shop.bo.open_tab("/translate/fr")
-    choose(tab, "big.csv", "name,original,fr" + "\n".repeat(10_000_000))
-    expect tab.is_visible("big.csv is too large. A file can be up to 10 MB.")
+    choose(tab, "big.csv", "name,original,fr" + "\n".repeat(20_000_000))
+    expect tab.is_visible("big.csv is too large. A file can be up to 20 MB.")
     refusal = "The header, in row 1, has no “fr” column."
     choose(tab, "de.csv", "name,original,de")
     expect tab.is_visible(refusal)

@@ -1,6 +1,8 @@
 #!/usr/bin/env python3
 """Changes a product on the built server, and compares its answers with a plain model's."""
+import csv
 import http.client
+import io
 import json
 import os
 import random
@@ -17,12 +19,13 @@ session, slowest, happenings = {}, {}, Counter()
 # ## The server
 
 
-def call(export, refusal=None, **arguments):
+def call(export, refusal=None, file=None, **arguments):
     """Expects the call to succeed, or else to be refused with the words in `refusal`."""
     start = time.monotonic()
     connection = http.client.HTTPConnection("127.0.0.1", int(os.environ["PORT"]), timeout=60)
-    headers = {"content-type": "application/json", **session}
-    connection.request("POST", f"/_calls/{export}", json.dumps(arguments), headers)
+    sent, kind = with_file(arguments, file) if file else (json.dumps(arguments), "application/json")
+    headers = {"content-type": kind, **session}
+    connection.request("POST", f"/_calls/{export}", sent.encode(), headers)
     reply = connection.getresponse()
     body = reply.read()
     connection.close()
@@ -35,6 +38,15 @@ def call(export, refusal=None, **arguments):
     if cookies := reply.headers.get_all("set-cookie"):
         session["cookie"] = "; ".join(cookie.split(";")[0] for cookie in cookies)
     return json.loads(body)
+
+
+def with_file(arguments, file):
+    parts = {'"arguments"': json.dumps({**arguments, "file": 1}), '"file"; filename="a.csv"': file}
+    form = "".join(
+        f"--cut\r\ncontent-disposition: form-data; name={name}\r\n\r\n{text}\r\n"
+        for name, text in parts.items()
+    )
+    return f"{form}--cut--\r\n", "multipart/form-data; boundary=cut"
 
 
 def sign_in():
@@ -66,6 +78,7 @@ class Model:
         self.fallbacks = {}  # by tag, for every language but English
         self.language_names = {"en": "English"}
         self.originals = {}  # by the message's name, oldest first
+        self.notes = {}  # by the message's name
         self.screens = {}  # the names of each one's messages
         self.translations = {}  # (tag, name) gives (text, the original that it was made from)
 
@@ -100,6 +113,24 @@ class Model:
             (held_back[name], completed[name], tag, name, self.status(tag, name))
             for name in self.lacking(tag, self.originals)
         ]
+
+    def saved(self, tag, name):
+        return self.translations.get((tag, name), ("", ""))[0]
+
+    def verdict(self, tag, row):
+        """No original here has a placeholder, so any brace is an invented one."""
+        name, text = row["name"], row[tag]
+        if not text.strip():
+            return "blank"
+        if name not in self.originals:
+            return "unknown"
+        if row["original"] != self.originals[name]:
+            return "rewritten"
+        if text == self.saved(tag, name) and self.status(tag, name) == "current":
+            return "unchanged"
+        if row["saved"] != self.saved(tag, name):
+            return "conflict"
+        return "invalid" if len(text) > 2000 or "{" in text else "ready"
 
 
 def ranked(gaps):
@@ -144,6 +175,54 @@ def check_queue(model, tag):
         [(it["name"], it["translation"]) for it in queue["done"]],
         [(name, model.wording(tag, name)) for name in done],
     )
+
+
+def check_download(model, tag, scope):
+    """Returns its rows. No wording here needs a mark."""
+    names = [gap[3] for gap in ranked(model.gaps(tag))]
+    if scope == "everything":
+        names += sorted(set(model.originals) - set(names))
+    screens = {name: [] for name in model.originals}
+    for screen, on_it in sorted(model.screens.items()):
+        for name in on_it:
+            screens[name].append(screen)
+
+    def row(name):
+        saved = model.saved(tag, name)
+        current = saved if model.status(tag, name) == "current" else ""
+        return {"name": name, "original": model.originals[name], tag: current, "saved": saved,
+                "note": model.notes.get(name, ""), "screens": ", ".join(screens[name])}
+
+    file = call("sheet_downloads/get", tag=tag, scope=scope)
+    assert file[0] == "\ufeff"
+    rows = list(csv.DictReader(io.StringIO(file[1:], newline="")))
+    compare(f"the download of {tag}", rows, [row(name) for name in names])
+    return rows
+
+
+def check_review(model, tag, rows):
+    """Returns each ready row, as the model has it and as the server does."""
+    file, columns = io.StringIO(), random.sample(["name", "original", tag, "saved", "note"], 5)
+    sheet = csv.DictWriter(file, columns, extrasaction="ignore", delimiter=pick(",;"),
+                           lineterminator=pick(["\n", "\r\n"]))
+    sheet.writeheader()
+    sheet.writerows(rows)
+    review = call("sheet_uploads/review", file=file.getvalue(), tag=tag)
+
+    verdicts = [model.verdict(tag, row) for row in rows]
+    served = [(it["row"]["number"], case_of(it["verdict"])) for it in review["rows"]]
+    compare(f"the review of {tag}", served, list(enumerate(verdicts, 2)))
+    happenings.update(verdicts)
+
+    ready = [(row, it["row"]) for row, it in zip(rows, review["rows"]) if it["verdict"] == "ready"]
+    ready_names = {row["name"] for row, _ in ready}
+    lacks = [set(model.lacking(tag, names)) for names in model.screens.values()]
+    assert review["completes"] == sum(1 for names in lacks if names and names <= ready_names)
+    return ready
+
+
+def case_of(variant):
+    return variant if isinstance(variant, str) else next(iter(variant))
 
 
 def check_overview(model):
@@ -199,6 +278,8 @@ def check(model):
     for tag in model.language_names:
         check_previews(model, tag)
         check_queue(model, tag)
+    tag = pick(model.fallbacks)
+    assert check_review(model, tag, check_download(model, tag, "everything")) == []
     check_overview(model)
     check_lists(model)
 
@@ -209,22 +290,23 @@ def check(model):
 class Desk:
     """Makes each change on the server and in the model."""
 
-    def __init__(self, messages, screens, languages, translations, spread):
+    def __init__(self, messages, screens, languages, translations, spread, length=0):
         self.model = Model()
+        self.sheets, self.reviews = [], []  # Each is a tag and its rows, and grows stale.
         self.admin_id = call("people/list")[0]["id"]
-        self.import_screens(messages, screens)
+        self.import_screens(messages, screens, length)
         for letter in "abcdefghijklmnopqrstuvwxyz"[:languages]:
             self.add_language(f"qa{letter}", spread)
         while len(self.model.translations) < translations:
             self.translate_a_screen()
 
-    def import_screens(self, message_count, screen_count):
+    def import_screens(self, message_count, screen_count, length):
         """Each screen has messages of its own, and shares a few of the first twenty."""
         names, model = [f"m{number}" for number in range(message_count)], self.model
         catalog = {}
         for number in range(screen_count):
             on_it = names[number::screen_count] + random.sample(names[:20], 3)
-            catalog[f"s{number}"] = {name: f"en {name}" for name in on_it}
+            catalog[f"s{number}"] = {name: f"en {name}".ljust(length, ".") for name in on_it}
         assert call("importing/add_all", catalog=json.dumps(catalog)) == message_count
         for screen, originals in catalog.items():
             model.screens[screen] = list(originals)
@@ -357,6 +439,37 @@ class Desk:
             model.translations = kept
             self.add_language(tag, spread=3)
 
+    def fill_in_a_sheet(self):
+        tag = pick(self.model.fallbacks)
+        rows = check_download(self.model, tag, pick(["to_do", "everything"]))[:12]
+        for row in rows:
+            texts = [row[tag], row["saved"], " ", "{x}", "x" * 2001, ' é, "a";\r\nb ', "Another"]
+            row[tag] = random.choice(texts)
+        rows.append({"name": "nowhere", "original": "Gone", tag: "Parti", "saved": ""})
+        self.sheets.append((tag, rows))
+
+    def review_a_sheet(self):
+        tag, rows = random.choice(self.sheets[-4:])
+        self.reviews.append((tag, check_review(self.model, tag, rows)))
+
+    def save_a_review(self):
+        tag, ready = self.reviews.pop()
+        is_stale = any(self.model.verdict(tag, row) != "ready" for row, _ in ready)
+        refusal = "stale_review" if is_stale else None
+        call("sheet_uploads/save", refusal, tag=tag, rows=[served for _, served in ready])
+        if not refusal:
+            for row, _ in ready:
+                self.model.translations[tag, row["name"]] = (row[tag], row["original"])
+
+    def translate_by_sheet(self, translate):
+        tag = pick(self.model.fallbacks)
+        rows = check_download(self.model, tag, "to_do")
+        for row in rows:
+            row[tag] = translate(row["original"])
+        self.reviews.append((tag, check_review(self.model, tag, rows)))
+        self.save_a_review()
+        assert self.model.gaps(tag) == []
+
     def change_something(self):
         weights = {
             self.translate_a_screen: 6,
@@ -367,6 +480,9 @@ class Desk:
             self.replace_a_screen: 0.5,
             self.redirect_a_language: 2,
             self.replace_a_language: 0.5,
+            self.fill_in_a_sheet: 1,
+            self.review_a_sheet: 2 if self.sheets else 0,
+            self.save_a_review: 2 if self.reviews else 0,
         }
         random.choices(list(weights), list(weights.values()))[0]()
 
@@ -401,29 +517,33 @@ def play_lopsided(folder, messages, screens):
         desk.save(tag, name, model.originals[name])
         call("briefs/get", tag=tag, message_id=desk.message_ids[name])
         call("previews/one", tag=tag, screen_id=desk.screen_ids["s0"])
-        desk.update_message(name, note="This is on many screens, or on a long one.")
+        model.notes[name] = "This is on many screens, or on a long one."
+        desk.update_message(name, note=model.notes[name])
+        desk.translate_by_sheet(lambda original: f"{tag} for {original}")
         desk.delete_messages(set(list(model.originals)[:10_000]))
         check(model)
 
 
-random.seed(int(os.environ.get("SEED", 1)))
-large = {"messages": 3000, "screens": 300, "languages": 20, "translations": 2000}
-small = {"messages": 12, "screens": 6, "languages": 4, "translations": 24}
+if __name__ == "__main__":
+    random.seed(int(os.environ.get("SEED", 1)))
+    large = {"messages": 3000, "screens": 300, "languages": 20, "translations": 2000}
+    small = {"messages": 12, "screens": 6, "languages": 4, "translations": 24}
 
-# In a small product, changes often meet, and the ranking across languages keeps shifting.
-play("small", {**small, "spread": 3}, rounds=400, changes_per_round=1)
-play("branching", {**large, "spread": 3}, rounds=1, changes_per_round=400)
-with serving("straight"):
-    check(Desk(**large, spread=1).model)
+    # In a small product, changes often meet, and the ranking across languages keeps shifting.
+    play("small", {**small, "spread": 3}, rounds=400, changes_per_round=1)
+    play("branching", {**large, "spread": 3}, rounds=1, changes_per_round=400)
+    with serving("straight"):
+        check(Desk(**large, spread=1).model)
 
-# A catalog with no screens of its own comes in as one long screen.
-play_lopsided("flat", messages=50_000, screens=1)
-play_lopsided("scattered", messages=12_000, screens=12_000)
+    # A catalog with no screens of its own comes in as one long screen.
+    play_lopsided("flat", messages=50_000, screens=1)
+    play_lopsided("scattered", messages=12_000, screens=12_000)
 
-# So that a change to this script can't quietly stop trying these.
-for happening in ["outdated after a rewrite", "current after a rewrite", "was rewritten",
-                  "would make a loop", "falls back on", "removed a language"]:
-    assert happenings[happening] > 0, f"This never happened: {happening}"
+    # So that a change to this script can't quietly stop trying these.
+    for happening in ["outdated after a rewrite", "current after a rewrite", "was rewritten",
+                      "would make a loop", "falls back on", "removed a language", "blank", "unknown",
+                      "rewritten", "unchanged", "conflict", "invalid", "ready", "stale_review"]:
+        assert happenings[happening] > 0, f"This never happened: {happening}"
 
-for export, seconds in sorted(slowest.items()):
-    print(f"{export} took up to {seconds:.2f} s")
+    for export, seconds in sorted(slowest.items()):
+        print(f"{export} took up to {seconds:.2f} s")
