@@ -5,9 +5,10 @@ import ./access
 import ./backlog
 import ./coverage
 import ./screens
-import ./sheet_format { Line }
+import ./sheet_format { Line, Row }
 import ./state { State }
 import ./translations
+import ./verdicts
 
 pub type Scope = to_do | everything
 
@@ -24,6 +25,11 @@ export query get(_: User, db: State, tag: Text, scope: Scope) -> Text {
 }
 
 fn line(db: State, tag: Str, message_id: Str) -> Line {
+  // Uploading it untouched changes nothing.
+  claim if succeeds {
+    verdicts.judge(db, tag, untouched(result)) is :blank | :unchanged
+  }
+
   message = access.message(db, message_id)
   Line {
     name: message.name,
@@ -32,5 +38,15 @@ fn line(db: State, tag: Str, message_id: Str) -> Line {
     saved: translations.saved_text(db, tag, message_id),
     note: message.note,
     screens: screens.showing(db, message_id).map(link => link.name),
+  }
+}
+
+spec fn untouched(it: Line) -> Row {
+  Row {
+    number: 2,
+    name: it.name,
+    original: it.original,
+    translation: it.translation,
+    saved: it.saved,
   }
 }

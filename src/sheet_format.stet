@@ -62,7 +62,13 @@ pub fn check_names_differ(rows: [Row]) {
   claim succeeds == names_differ(rows)
 
   var numbers = Map<Text, Int>()
-  for row in rows {
+  for at, row in rows {
+    invariant every name: Text {
+      numbers.has(name) == any done in 0..at { rows[done].name == name }
+    }
+
+    invariant names_differ(rows[..at])
+
     if not row.name.is_empty() and numbers.get(row.name) is some(earlier) {
       fail calls.invalid("Row {row.number} repeats the name “{row.name}” from row {earlier}.")
     }

@@ -1,11 +1,10 @@
-// A language coming back from a spreadsheet. A review saves nothing, and the server doesn't keep
-// it.
+// A language coming back from a spreadsheet. The server keeps nothing until the save.
 import calls { Upload }
 import fields
 import server/backend { Request, Tx, User }
 import ../share/sheet_limits { max_file_bytes }
 import ./access
-import ./coverage { is_covered }
+import ./coverage
 import ./languages { Named }
 import ./sheet_format { Row }
 import ./state { State, Translation, Wording, database }
