@@ -1,7 +1,8 @@
 # Notes
 
 ## Open questions
-There are none.
+- **Is 20 MB enough for an upload?** It has to have a limit, and the ticket gives only the 5 MB that has to work. A download has none, so a larger one has to come back in parts.
+- **Should a row with too few cells be accepted?** Here it refuses the file as not well formed, since a file that was cut off looks the same. A program that leaves off a row's last empty cells would be refused too.
 
 ## Rules that must always hold
 1. A previewed screen never mixes languages.
@@ -46,9 +47,9 @@ There are none.
 
 ### Spreadsheets
 - "To do" has what a language lacks, in the queue's order, and "Everything" then adds what's done, by name. The file is UTF-8 CSV with a byte order mark. Its columns are `name`, `original`, the tag (the current translation, or else empty), `saved` (the translation that the desk holds, even if it's outdated), `note` and `screens`.
-- A download puts a `'` before what a spreadsheet would run as a formula or change as a number, such as `=1+1` or `007`. An upload takes a `'` off in just those places, whoever typed it, so a translation that really is `'=x` is written `''=x`.
+- A download puts a `'` before what a spreadsheet would run as a formula or change as a number, such as `=1+1` or `007`, and before a formula's sign after a separator or a line break inside a cell. An upload takes a `'` off in just those places, whoever typed it, so a translation that really is `'=x` is written `''=x`.
 - An upload needs `name`, `original` and the tag's column, spelled just so, in any order. A missing `saved` counts as empty. Other columns are ignored, as are rows with nothing but spaces. It may have commas or semicolons, either line ending, and a byte order mark or none.
-- A whole file is refused if it isn't UTF-8, isn't well-formed CSV, lacks a needed column, repeats one of those four columns, has a name twice, or is over 20 MB. A row with more or fewer cells than the header isn't well formed, since its translation may have been cut short. Rows are numbered as a spreadsheet shows them, empty ones included.
+- A whole file is refused if it isn't UTF-8, isn't well-formed CSV, lacks a needed column, repeats one of those four columns, has a name twice, or is over 20 MB. A row with more or fewer cells than the header isn't well formed. Rows are numbered as a spreadsheet shows them, empty ones included.
 - Each row gets the first of these that fits: blank (its translation is), unknown (no message has its name), rewritten (its original isn't exactly today's), unchanged (the desk has that translation, and it's current), conflict (its `saved` isn't what the desk holds), invalid (the workbench would refuse it), and ready. Only a ready row is saved, and one that repeats an outdated translation confirms it.
 - If a row has stopped being ready by the time of the save, nothing is saved, and the file is reviewed afresh. That review can't be saved in its first second.
 - A tab keeps its latest review until it's saved or cancelled, or the page is reloaded. So a translator can follow a row's link and come back.
