@@ -1,8 +1,7 @@
 # Notes
 
 ## Open questions
-- **Is 20 MB enough for an upload?** It has to have a limit, and the ticket gives only the 5 MB that has to work. A download has none, so a larger one has to come back in parts.
-- **Should a row with too few cells be accepted?** Here it refuses the file as not well formed, since a file that was cut off looks the same. A program that leaves off a row's last empty cells would be refused too.
+- **Should find and replace change an outdated translation?** Here it's listed, but skipped. The ticket has each one saved as if by hand, which would make it current for a rewrite that its translator was never shown, against rule 4. Changing it and leaving it outdated would mean allowing saves for an old original, which nothing may do today. So it keeps the old term until someone opens it, and counts with that term if the rewrite is undone.
 
 ## Rules that must always hold
 1. A previewed screen never mixes languages.
@@ -18,11 +17,13 @@
 11. An upload never replaces a translation other than the one in the row's `saved` column.
 12. Uploading a downloaded file untouched, with nothing changed since, changes nothing.
 13. An upload saves just the rows that were shown as ready, all or none. It never adds or changes a message, a screen or another language.
+14. A replacement saves just the changes that were listed, all or none.
+15. A replacement never changes an original, a note, another language, or a translation that doesn't have the text.
 
 | Who | May |
 |-|-|
 | A visitor | Sign in, accept an invitation, or reset a password |
-| A translator | Read every message, preview and ranking, download any language but the original as a spreadsheet, and translate or upload into the languages that they've been given |
+| A translator | Read every message, preview and ranking, download any language but the original as a spreadsheet, and translate, upload, or find and replace in the languages that they've been given |
 | A developer | Also change messages, screens and languages, give anyone a language, and invite, disable or enable translators, even one whom an admin disabled |
 | An admin | Also give roles, and disable anyone else |
 
@@ -53,3 +54,11 @@
 - Each row gets the first of these that fits: blank (its translation is), unknown (no message has its name), rewritten (its original isn't exactly today's), unchanged (the desk has that translation, and it's current), conflict (its `saved` isn't what the desk holds), invalid (the workbench would refuse it), and ready. Only a ready row is saved, and one that repeats an outdated translation confirms it.
 - If a row has stopped being ready by the time of the save, nothing is saved, and the file is reviewed afresh. That review can't be saved in its first second.
 - A tab keeps its latest review until it's saved or cancelled, or the page is reloaded. So a translator can follow a row's link and come back.
+
+### Find and replace
+- Matching is exact, with capitals, accents and spaces, and may be part of a word. Every occurrence is replaced, from left to right without overlapping, and what's put in isn't searched again. The replacement may be empty. The text to find can't be, and can't be the same as its replacement.
+- The list has each of the language's translations that has the text, by its message's name, as it reads and as it would read. A result of over 8,000 bytes, which is more than any translation can take, isn't shown.
+- One that the workbench would refuse is skipped, with the workbench's reason. Failing that, an outdated one is skipped, and says so.
+- One press saves the rest, on every page of the list, under the presser's name and with the time of the press. A translation that has gained the text since the list, or was skipped in it, is left alone.
+- Nothing is saved if one of the rest has since been removed, outdated by a rewrite, or saved again, even with the same words. The translator is told so, and gets a fresh list, which can't be saved in its first second.
+- Typing in either field, or leaving the screen, drops the list.
