@@ -7,6 +7,7 @@ import ./languages { assign }
 import ./main { play }
 import ./messages { add_message }
 import ./people { invited }
+import ./replacing { Terms }
 import ./screens { screen_id }
 import ./sheet_uploads { saving_ready, upload, uploading }
 import ./translations
@@ -39,6 +40,7 @@ test "only developers can tell what a member's email address is" with scenarios 
       _ = outsider.post_call(Server.sample.load())
       _ = outsider.post_call(Server.importing.add_all(`{"Mail": {"to": "ann@example.com"}}`))
       _ = outsider.post_call(uploading("fr", "name,original,fr\nto,To,ann@example.com"))
+      _ = outsider.post_call(Server.replacing.list("fr", Terms { find: "ann@", replacement: "" }))
     }
   })
 }
@@ -54,6 +56,7 @@ const only_for_developers = """
   /_calls/languages/list /_calls/messages/list /_calls/messages/get /_calls/screens/list
   /_calls/translations/* /_calls/previews/* /_calls/backlog/queue /_calls/briefs/get
   /_calls/languages/mine /_calls/overview/get /_calls/sheet_downloads/get /_calls/sheet_uploads/*
+  /_calls/replacing/*
   """
 
 const only_for_the_team = """
@@ -76,6 +79,7 @@ fn set_up_users(name: Str) -> Customer {
       (developer, only_for_admins),
       (developer, "/_calls/translations/* except /_calls/translations/of_message"),
       (developer, "/_calls/sheet_uploads/*"),
+      (developer, "/_calls/replacing/*"),
       (translator, only_for_developers),
       (signed_out, only_for_the_team),
       (leaver, only_for_the_team),
@@ -98,4 +102,5 @@ fn use_the_desk(admin: TestClient, translator: TestClient, team: List<Text>, nam
   translator.send(Server.translations.remove(tag, second, Seen.of("Deuxième")))
   reviewed = upload(translator, "name,original,{tag}\n{name}.second,Second,Second", tag: tag)
   translator.send(saving_ready(reviewed))
+  _ = translator.send(Server.replacing.list(tag, Terms { find: "Premier", replacement: "Un" }))
 }

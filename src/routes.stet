@@ -12,6 +12,7 @@ import ./messages
 import ./overview
 import ./people
 import ./previews
+import ./replacing
 import ./reset
 import ./sample
 import ./screens
@@ -41,6 +42,7 @@ pub fn add(edit router: backend.Router) {
   overview.add_routes(edit router)
   people.add_routes(edit router)
   previews.add_routes(edit router)
+  replacing.add_routes(edit router)
   reset.add_routes(edit router)
   sample.add_routes(edit router)
   screens.add_routes(edit router)

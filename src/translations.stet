@@ -87,13 +87,15 @@ export mutation remove(edit db: State, edit tx: Tx, tag: Text, message_id: Text,
   db.translations.remove((tag, message_id))
 }
 
+pub const length_refusal = "Enter a translation of up to 2,000 characters."
+
 pub fn checked(typed: Str, source: Str) -> Wording {
   if Wording.of(typed) is some(text) and not unicode.trim(text).is_empty() {
     if placeholders.mismatch(source, text) is some(problem) { fail calls.invalid(problem) }
     return text
   }
 
-  fail calls.invalid("Enter a translation of up to 2,000 characters.")
+  fail calls.invalid(length_refusal)
 }
 
 pub fn saved_text(db: State, tag: Str, message_id: Str) -> Text {
