@@ -102,5 +102,7 @@ fn use_the_desk(admin: TestClient, translator: TestClient, team: List<Text>, nam
   translator.send(Server.translations.remove(tag, second, Seen.of("Deuxième")))
   reviewed = upload(translator, "name,original,{tag}\n{name}.second,Second,Second", tag: tag)
   translator.send(saving_ready(reviewed))
-  _ = translator.send(Server.replacing.list(tag, Terms { find: "Premier", replacement: "Un" }))
+  terms = Terms { find: "Premier", replacement: "Un" }
+  found = translator.send(Server.replacing.list(tag, terms))
+  translator.send(Server.replacing.save(tag, terms, found.map(it => it.listed)))
 }

@@ -1,15 +1,15 @@
 // Finding and replacing a term throughout a language. The server keeps nothing until the save.
 import calls
 import fields
-import server/backend { User }
+import server/backend { Tx, User }
 import ./access
 import ./coverage { Status }
-import ./state { State }
+import ./state { State, Translation, Wording }
 import ./translations
 
 pub data Terms { find: Text, replacement: Text }
 
-// A translation as it was listed.
+// A translation as it was listed. The time shows if it has been saved again with the same words.
 pub data Listed { message_id: Text, text: Text, saved_at: Moment }
 
 pub type Outcome = ready | skipped(reason: Text)
@@ -23,6 +23,34 @@ export query list(user: User, db: State, tag: Text, terms: Terms) -> List<Found>
   access.check_translates(db, user.id, tag)
   check_terms(terms)
   db.messages.all_by(it => it.name).keys().filter_map(id => look_at(db, tag, terms, id))
+}
+
+// `ready` are those that a list showed as ready. They come from the browser, and the desk may have
+// changed since, so each is looked at again.
+export mutation save(edit db: State, edit tx: Tx, tag: Text, terms: Terms, ready: List<Listed>) {
+  access.check_translates(db, tx.user_id, tag)
+  check_terms(terms)
+  if not ready.all(listed => is_still_ready(db, tag, terms, listed)) {
+    fail calls.invalid("A translation has changed since it was listed, so nothing was saved.")
+      .with_code("stale_list")
+  }
+
+  for listed in ready {
+    key = (tag, listed.message_id)
+    saved = db.translations.get(key) else panic("a ready translation exists")
+    text = listed.text.replace(terms.find, terms.replacement)
+    db.translations.put(key, Translation {
+      text: Wording.of(text) else panic("a ready translation has wording"),
+      source: saved.source,
+      author_id: tx.user_id,
+      saved_at: tx.now,
+    })
+  }
+}
+
+fn is_still_ready(db: State, tag: Str, terms: Terms, listed: Listed) -> Bool {
+  found = look_at(db, tag, terms, listed.message_id) else return false
+  found.listed == listed and found.outcome is :ready
 }
 
 fn check_terms(terms: Terms) {

@@ -1,7 +1,11 @@
-import server/scenarios { TestClient, anonymous }
+import calls { ExportCall, Seen }
+import tasks
+import server/scenarios { TestClient, anonymous, kill, start, wait }
+import ./languages { assign }
 import ./mailroom { french, french_before, open_mailroom }
 import ./main { play }
 import ./messages { rewrite }
+import ./previews
 import ./shop { Shop }
 
 const courriel = Terms { find: "e-mail", replacement: "courriel" }
@@ -111,5 +115,164 @@ test "a list needs something to replace, and one of the language's translators" 
     expect listing(shop.admin, courriel) fails e and e.kind is :forbidden
     expect shop.ann.send(Server.replacing.list("de", courriel)) fails e and e.kind is :forbidden
     expect listing(anonymous(), courriel) fails e and e.kind is :signed_out
+  })
+}
+
+// ## Saving
+
+// The call that Ann's press would send, for a list that she's shown now.
+fn pressing(shop: Shop, terms: Terms) -> ExportCall<()> {
+  ready = listing(shop.ann, terms).filter(it => it.outcome is :ready)
+  Server.replacing.save("fr", terms, ready.map(it => it.listed))
+}
+
+pub const french_after: List<Text> = [
+  "Envoyer un courriel by ann",
+  `courriel envoyé à {email} by ann`,
+  "Un courriel par jour, pas un courriel de plus by ann",
+  "E-mail by bo",
+  "Retour by bo",
+]
+
+test "a press saves the listed changes as its translator's, and nothing else" with scenarios {
+  play(() => {
+    shop = open_mailroom()
+    (messages, german) = (shop.admin.send(Server.messages.list()), shop.entry("de", "send"))
+    press = pressing(shop, courriel)
+    wait(1h)
+    pressed_at = Clock.now()
+    shop.ann.send(press)
+    kill()
+    start([])
+
+    expect french(shop) == french_after
+    expect shop.entry("fr", "send").saved is some(it) and pressed_at <= it.at < pressed_at + 1s
+    expect shop.entry("de", "send") == german
+      and shop.admin.send(Server.messages.list()) == messages
+    for tag in ["fr", "fr-CA"] {
+      [account] = shop.admin.send(Server.previews.all(tag)).previews else never
+      expect account.lines.map(it => it.text) == french_after.map(it => Text(it.cut_text(" by ").0))
+    }
+  })
+}
+
+test "a skipped translation stays as it was, even if a press names it" with scenarios {
+  play(() => {
+    shop = open_mailroom()
+    rewrite(shop.admin, shop.id("limit"), "Two emails a day")
+    terms = Terms { find: "mail", replacement: "mél" }
+    for skipped in listing(shop.ann, terms).filter(it => it.outcome is not :ready) {
+      expect shop.ann.send(Server.replacing.save("fr", terms, [skipped.listed])) fails e
+        and e.code == "stale_list"
+    }
+
+    shop.ann.send(pressing(shop, terms))
+    expect french(shop) == [
+      "Envoyer un e-mél by ann",
+      french_before[1],
+      french_before[2],
+      "E-mél by ann",
+      "Retour by bo",
+    ]
+
+    expect shop.entry("fr", "limit").status is :outdated
+  })
+}
+
+test "a replacement that has the text is made once, however often it's sent" with scenarios {
+  play(() => {
+    shop = open_mailroom()
+    terms = Terms { find: "e-mail", replacement: "e-mail pro" }
+    listed = listing(shop.ann, terms).map(it => it.listed)
+    press = Server.replacing.save("fr", terms, listed + listed)
+    shop.ann.send(press)
+    expect shop.ann.send(press) fails e and e.code == "stale_list"
+    expect french(shop)[0] == "Envoyer un e-mail pro by ann"
+  })
+}
+
+type Meanwhile = edited | edited_back | removed | deleted | rewritten | confirmed
+
+test "nothing is saved if one of the listed translations has changed" with scenarios {
+  play(() => {
+    shop = open_mailroom()
+    (press, id) = (pressing(shop, courriel), shop.id("send"))
+    wait(1s)
+    match each(Meanwhile.all) {
+      :edited => shop.translate("fr", "send", "Écrire un e-mail")
+      :edited_back => for text in ["Écrire", "Envoyer un e-mail"] {
+        shop.translate("fr", "send", text)
+      }
+      :removed => shop.bo.send(Server.translations.remove("fr", id, Seen.of("Envoyer un e-mail")))
+      :deleted => {
+        doomed = shop.admin.send(Server.messages.list()).filter(it => it.id == id)
+        shop.admin.send(Server.messages.delete(Seen.of(doomed)))
+      }
+      :rewritten => rewrite(shop.admin, id, "Write an email")
+      :confirmed => {
+        rewrite(shop.admin, id, "Write an email")
+        shop.translate("fr", "send", "Envoyer un e-mail")
+      }
+    }
+
+    before = listing(shop.ann, courriel)
+    expect shop.ann.send(press) fails e and e.code == "stale_list"
+    expect listing(shop.ann, courriel) == before
+  })
+}
+
+test "a translation that has gained the text since the list is left alone" with scenarios {
+  play(() => {
+    shop = open_mailroom()
+    press = pressing(shop, courriel)
+    _ = shop.bo.send(shop.saving("fr", "back", "Retour aux e-mails"))
+    shop.ann.send(press)
+    expect french(shop) == french_after[..4] + [Text("Retour aux e-mails by bo")]
+  })
+}
+
+test "only today's translators of a language can press" with scenarios {
+  play(() => {
+    shop = open_mailroom()
+    press = pressing(shop, courriel)
+    expect shop.admin.send(press) fails e and e.kind is :forbidden
+    expect anonymous().send(press) fails e and e.kind is :signed_out
+    assign(shop.admin, "fr", [])
+    expect shop.ann.send(press) fails e and e.kind is :forbidden
+    expect french(shop) == french_before
+  })
+}
+
+test "of two presses and an edit that race, just one is kept, and all of it" with scenarios {
+  set_time_limit(120s)
+  play(() => {
+    shop = open_mailroom()
+    (press, typing) = (pressing(shop, courriel), shop.saving("fr", "send", "Écrire un e-mail"))
+    replies = simulate(only: [], () => tasks.map_index(3, i => match i {
+      0 => shop.ann.post_call(press)
+      1 => shop.bo.post_call(press)
+      else => shop.bo.post_call(typing)
+    }))
+
+    expect replies.count(it => it.status() == 200) == 1
+    expected: List<Text> = match replies.find_where(it => it.status() == 200) else never {
+      0 => french_after
+      1 => french_after.map(it => it.replace("by ann", "by bo"))
+      else => [Text("Écrire un e-mail by bo")] + french_before[1..]
+    }
+
+    expect french(shop) == expected
+  })
+}
+
+test "a press saves all or none, even if the server crashes or its disk fails" with scenarios {
+  set_time_limit(120s)
+  play(() => {
+    shop = open_mailroom()
+    (same_call, press) = (shop.ann.with_header("idempotency-key", "k1"), pressing(shop, courriel))
+    _ = simulate(() => same_call.post_call(press))
+    expect french(shop) == french_before or french(shop) == french_after
+    same_call.send(press)
+    expect french(shop) == french_after
   })
 }

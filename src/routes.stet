@@ -28,7 +28,8 @@ pub fn config() -> http.Config {
   }
 }
 
-// A save sends a file's rows as JSON, which names each cell and escapes some characters.
+// A save sends a file's rows as JSON, which names each cell and escapes some characters. A
+// replacement gets the same room, since it too sends back the translations that it changes.
 const upload_options = http.Options { max_body: 3 * max_file_bytes, memory: 512 << 20 }
 
 // A file's add_routes serves its queries and mutations.
@@ -42,7 +43,7 @@ pub fn add(edit router: backend.Router) {
   overview.add_routes(edit router)
   people.add_routes(edit router)
   previews.add_routes(edit router)
-  replacing.add_routes(edit router)
+  router.with(upload_options, group => replacing.add_routes(edit group))
   reset.add_routes(edit router)
   sample.add_routes(edit router)
   screens.add_routes(edit router)
