@@ -25,7 +25,7 @@ test "every link on every screen has an address" with test_tabs {
     addresses: List<Text> = [
       "/", "/screens", "/screens/{checkout}?language=fr-CA", "/translate", "/translate/fr/{pay}",
       "/messages", "/messages/{pay}", "/languages", "/people", "/account", "/forgot-password",
-      "/reset", "/nowhere",
+      "/reset", "/nowhere", "/translate/fr/replace",
     ]
 
     for person in [copy shop.admin, copy shop.ann] {

@@ -11,6 +11,7 @@ import ./messages_screen
 import ./overview_screen
 import ./people_screen
 import ./preview_screen
+import ./replace_screen
 import ./reset_screens
 import ./sign_in { SignInForm }
 import ./workbench

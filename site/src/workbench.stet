@@ -54,7 +54,12 @@ view Workbench(tag: Text, children: view()) at "/translate/{tag}" in Shell {
     </hgroup>
     <a class="button" href="/screens?language={tag}">"Preview its screens"</a>
     if not @is_original { <DownloadMenu tag={tag}/> }
-    if @mine.any(it => it.tag == tag) { <UploadButton tag={tag}/> }
+    if @mine.any(it => it.tag == tag) {
+      <UploadButton tag={tag}/>
+      <a class="button" href="/translate/{tag}/replace">
+        <Icon name={icons.replace}/>"Find and replace"
+      </a>
+    }
   </header>
   <UploadStatus tag={tag}/>
   <div class="workbench">
