@@ -81,6 +81,11 @@ class Model:
         self.notes = {}  # by the message's name
         self.screens = {}  # the names of each one's messages
         self.translations = {}  # (tag, name) gives (text, the original that it was made from)
+        self.save_counts = Counter()  # by (tag, name), and never reset
+
+    def save(self, tag, name, text, source):
+        self.translations[tag, name] = (text, source)
+        self.save_counts[tag, name] += 1
 
     def chain(self, tag):
         return [tag] if tag == "en" else [tag] + self.chain(self.fallbacks[tag])
@@ -131,6 +136,15 @@ class Model:
         if row["saved"] != self.saved(tag, name):
             return "conflict"
         return "invalid" if len(text) > 2000 or "{" in text else "ready"
+
+    def replacements(self, tag, find, replacement):
+        """Each is (name, as it reads, as it would read, outcome)."""
+        for name in sorted(self.originals):
+            if find in (text := self.saved(tag, name)):
+                after = text.replace(find, replacement)
+                is_valid = after.strip() and len(after) <= 2000 and "{" not in after
+                outcome = "ready" if is_valid and self.status(tag, name) == "current" else "skipped"
+                yield name, text, after if len(after.encode()) <= 8000 else None, outcome
 
 
 def ranked(gaps):
@@ -221,6 +235,24 @@ def check_review(model, tag, rows):
     return ready
 
 
+def check_replacements(model, tag, terms):
+    """Returns each ready one, as the model has it and as the server does."""
+    found = call("replacing/list", tag=tag, terms=terms)
+    expected = list(model.replacements(tag, **terms))
+    served = [
+        (it["name"], it["listed"]["text"], it.get("would_read"), case_of(it["outcome"]))
+        for it in found
+    ]
+    compare(f"replacing {terms['find']!r} in {tag}", served, expected)
+    happenings.update(
+        f"{outcome} while {model.status(tag, name)}" for name, _, _, outcome in expected
+    )
+    return [
+        (name, after, model.save_counts[tag, name], it["listed"])
+        for (name, _, after, outcome), it in zip(expected, found) if outcome == "ready"
+    ]
+
+
 def case_of(variant):
     return variant if isinstance(variant, str) else next(iter(variant))
 
@@ -293,6 +325,7 @@ class Desk:
     def __init__(self, messages, screens, languages, translations, spread, length=0):
         self.model = Model()
         self.sheets, self.reviews = [], []  # Each is a tag and its rows, and grows stale.
+        self.lists = []  # Each is a tag, its terms and what's ready, and grows stale too.
         self.admin_id = call("people/list")[0]["id"]
         self.import_screens(messages, screens, length)
         for letter in "abcdefghijklmnopqrstuvwxyz"[:languages]:
@@ -341,7 +374,7 @@ class Desk:
         call("translations/save", refusal, tag=tag, message_id=message_id, source=source,
              change=change)
         if not refusal:
-            self.model.translations[tag, name] = (change["now"], source)
+            self.model.save(tag, name, change["now"], source)
 
     def translate_a_screen(self):
         """Translates all of it, or all but one message."""
@@ -459,7 +492,7 @@ class Desk:
         call("sheet_uploads/save", refusal, tag=tag, rows=[served for _, served in ready])
         if not refusal:
             for row, _ in ready:
-                self.model.translations[tag, row["name"]] = (row[tag], row["original"])
+                self.model.save(tag, row["name"], row[tag], row["original"])
 
     def translate_by_sheet(self, translate):
         tag = pick(self.model.fallbacks)
@@ -469,6 +502,30 @@ class Desk:
         self.reviews.append((tag, check_review(self.model, tag, rows)))
         self.save_a_review()
         assert self.model.gaps(tag) == []
+
+    def list_replacements(self, tag, find, replacement):
+        terms = {"find": find, "replacement": replacement}
+        self.lists.append((tag, terms, check_replacements(self.model, tag, terms)))
+
+    def list_a_term(self):
+        find = pick(["en", "En", " ", "m1", "for ", "Another", "oo", "é"])
+        replacement = pick({"", "en", "ooo", "é é", "{x}", "x" * 1990} - {find})
+        self.list_replacements(pick(self.model.fallbacks), find, replacement)
+
+    def save_a_list(self):
+        (tag, terms, ready), model = self.lists.pop(), self.model
+        is_stale = any(
+            model.save_counts[tag, name] != save_count
+            or name not in model.originals
+            or model.status(tag, name) != "current"
+            for name, _, save_count, _ in ready
+        )
+        refusal = "stale_list" if is_stale else None
+        call("replacing/save", refusal, tag=tag, terms=terms, ready=[it[3] for it in ready])
+        if not refusal:
+            happenings["replaced a term"] += len(ready)
+            for name, after, _, _ in ready:
+                model.save(tag, name, after, model.originals[name])
 
     def change_something(self):
         weights = {
@@ -483,6 +540,8 @@ class Desk:
             self.fill_in_a_sheet: 1,
             self.review_a_sheet: 2 if self.sheets else 0,
             self.save_a_review: 2 if self.reviews else 0,
+            self.list_a_term: 2,
+            self.save_a_list: 2 if self.lists else 0,
         }
         random.choices(list(weights), list(weights.values()))[0]()
 
@@ -520,6 +579,8 @@ def play_lopsided(folder, messages, screens):
         model.notes[name] = "This is on many screens, or on a long one."
         desk.update_message(name, note=model.notes[name])
         desk.translate_by_sheet(lambda original: f"{tag} for {original}")
+        desk.list_replacements(tag, "for", "from")
+        desk.save_a_list()
         desk.delete_messages(set(list(model.originals)[:10_000]))
         check(model)
 
@@ -530,8 +591,8 @@ if __name__ == "__main__":
     small = {"messages": 12, "screens": 6, "languages": 4, "translations": 24}
 
     # In a small product, changes often meet, and the ranking across languages keeps shifting.
-    play("small", {**small, "spread": 3}, rounds=400, changes_per_round=1)
-    play("branching", {**large, "spread": 3}, rounds=1, changes_per_round=400)
+    play("small", {**small, "spread": 3}, rounds=470, changes_per_round=1)
+    play("branching", {**large, "spread": 3}, rounds=1, changes_per_round=470)
     with serving("straight"):
         check(Desk(**large, spread=1).model)
 
@@ -542,7 +603,9 @@ if __name__ == "__main__":
     # So that a change to this script can't quietly stop trying these.
     for happening in ["outdated after a rewrite", "current after a rewrite", "was rewritten",
                       "would make a loop", "falls back on", "removed a language", "blank", "unknown",
-                      "rewritten", "unchanged", "conflict", "invalid", "ready", "stale_review"]:
+                      "rewritten", "unchanged", "conflict", "invalid", "ready", "stale_review",
+                      "skipped while current", "skipped while outdated", "replaced a term",
+                      "stale_list"]:
         assert happenings[happening] > 0, f"This never happened: {happening}"
 
     for export, seconds in sorted(slowest.items()):
