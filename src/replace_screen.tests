@@ -40,6 +40,7 @@ test "a list shows each change, and one press saves them" with test_tabs {
     ]
 
     expect tab.is_visible("3 translations would change.") and french(shop) == french_before
+    expect tab.attribute("Change 3 translations", "aria-busy") is none
     tab.click("Change 3 translations")
     expect tab.is_visible("Changed 3 translations.") and french(shop) == french_after
     expect tab.address() == "/translate/fr"

@@ -130,7 +130,12 @@ view Changes(tag: Str, listing: Listing, is_saving: Bool, on.save, on.cancel) {
     </div>
     <div class="row">
       if @ready > 0 {
-        <button class="primary" disabled={@is_too_soon} aria-busy={is_saving} on.click={on.save()}>
+        <button
+          class="primary"
+          disabled={@is_too_soon}
+          aria-busy={if is_saving { true }}
+          on.click={on.save()}
+        >
           "Change {translations(@ready)}"
         </button>
       }
