@@ -1,5 +1,5 @@
 // Which translations count. The previews, the rankings and the totals all go by this file.
-import ./state { State }
+import ./state { Message, State, Translation }
 
 pub type Status = missing | outdated | current
 
@@ -11,7 +11,11 @@ pub fn wording(db: State, tag: Str, message_id: Str) -> Text? {
   message = try db.messages.get(message_id)
   if tag == db.languages.original { return message.original }
   translation = try db.translations.get((tag, message_id))
-  if translation.source == message.original { translation.text } else { none }
+  if counts(translation, message) { translation.text } else { none }
+}
+
+pub fn counts(translation: Translation, message: Message) -> Bool {
+  translation.source == message.original
 }
 
 pub fn status(db: State, tag: Str, message_id: Str) -> Status {
