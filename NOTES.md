@@ -61,4 +61,5 @@
 - One that the workbench would refuse is skipped, with the workbench's reason. Failing that, an outdated one is skipped, and says so.
 - One press saves the rest, on every page of the list, under the presser's name and with the time of the press. A translation that has gained the text since the list, or was skipped in it, is left alone.
 - Nothing is saved if one of the rest has since been removed, outdated by a rewrite, or saved again, even with the same words. The translator is told so, and gets a fresh list, which can't be saved in its first second.
+- A press sends back the translations that it changes, so it has the room that an upload's save has, which is 60 MB.
 - Typing in either field, or leaving the screen, drops the list.

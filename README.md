@@ -2,7 +2,7 @@
 
 A translation desk that picks one complete language for each screen of a product, and shows which missing messages hold back the most screens.
 
-Developers enter or import messages, name the screens that share them, and give each language a fallback. Translators work down a ranked queue, which shows where each message appears and what a rewrite has changed. Anyone on the team can preview the screens as a language's readers would get them, and download those as JSON. A language can also go out from its workbench as a CSV file, and its translators can upload that, review each row and save the ready ones at once. NOTES.md has the rules.
+Developers enter or import messages, name the screens that share them, and give each language a fallback. Translators work down a ranked queue, which shows where each message appears and what a rewrite has changed. Anyone on the team can preview the screens as a language's readers would get them, and download those as JSON. A language can also go out from its workbench as a CSV file, and its translators can upload that, review each row and save the ready ones at once. They can also find and replace a term throughout it, after reading a list of the changes. NOTES.md has the rules.
 
 ## Starting it
     ADMIN_EMAIL=you@example.com ADMIN_PASSWORD=a-long-password stet run --watch
@@ -22,6 +22,8 @@ Sign in at http://127.0.0.1:8081, and set up your product or press "Load the sam
 | **Each uploaded row gets the first verdict that fits,** from blank to ready. A rewritten one comes with today's original, and a conflict with what the desk holds (src/verdicts.stet). A review has every row that was read, in order (src/sheet_uploads.stet). | Reading and refusing a file, and its rows' numbers. The counts, the screens that would become whole, an invalid row's reason, and the links. That only a language's translators get a review. |
 | **An upload's save is accepted exactly if** it's by one of the language's translators, no name comes twice, and every row is still ready. Each is saved as it was sent, under the uploader's name, for the original in its own row. A translation is replaced only if its row has it as `saved`, and nothing else changes (src/sheet_uploads.stet). | That the page sends just the rows that it showed as ready, and gives a fresh review. That a refused or interrupted save keeps none of its rows. |
 | **A downloaded row is blank or unchanged** if its cells come back as they were, and nothing has changed since. So it can't be saved (src/sheet_downloads.stet). | That the cells do come back exactly, and that none begins as a formula does. No real spreadsheet program has been tried. Which rows a download has, their order, and what else is in them. |
+| **A list of replacements** has each of the language's translations that has the text, once, in order of name, and no others. Each is as it reads and as it would read, unless that's over 8,000 bytes. It's ready exactly if it's current and the result isn't blank or too long and has the right placeholders. Only the language's translators get a list, and only for a text that isn't empty or the same as its replacement (src/replacing.stet). | A skipped one's reason, and that the list doesn't panic. The claims ask Stet's `contains` and `replace` what matches, so that's tested too. |
+| **A replacement is accepted exactly if** its sender could get that list, and each translation that it names is still ready, with the words and the time that were listed. All of those are then replaced once, under the sender's name and with the time of the save. Nothing else changes, and no translation comes to count for another original. A refused one changes nothing (src/replacing.stet). | That the page sends just those that it showed as ready, says how many, and gives a fresh list. That a save doesn't panic, and that an interrupted one keeps all or none. |
 | **A rewrite carries no translation over.** It saves the new wording and leaves every translation as it was (src/messages.stet). No mutation saves one for any original but today's (src/state.stet). An import changes no message or translation that's already there (src/importing.stet). | The statuses and counts on the pages for messages, and the workbench's hint. |
 | **A deletion takes nobody else's work.** Deleting messages leaves the other messages and their translations alone (src/messages.stet), and removing a language leaves the others' translations (src/languages.stet). | That either is refused if the number of translations has changed. |
 | **A language's queue** has each message that it lacks once, and no others. Each has the right status, the number of screens that it's on and the number that it would complete. What holds back the most comes first, and then what completes the most. Nothing outdated is listed as done (src/backlog.stet). | That a full tie goes to the older message, and that all that's done is listed. |
@@ -35,7 +37,7 @@ These are checked on every change, which saves nothing if one fails. That no mut
 
 The proofs take Stet's store at its word, and stop at what a query or a mutation returns. Nothing about the page is proved, nor is what an import adds, or the JSON download. That a new message's id is unused is checked on every call. Scenes in src/*.tests use the page as several people, with stale screens, races, lost replies and restarts.
 
-test/large_product.py compares the built server with a plain model: every language's previews and queue, the overview, and the lists of languages and messages. It translates, rewrites, redirects and deletes at random, with downloads, reviews and saves of spreadsheets in between, and then kills and restarts the server. It does that on a small product, and on one of 3,000 messages, 300 screens and 20 languages. It also imports, reads and deletes with 50,000 messages on one screen, and with 12,000 screens. Set SEED to try other changes. test/large_sheet.py downloads, reviews and saves 10,003 rows, in files of 5 MB and of 20 MB.
+test/large_product.py compares the built server with a plain model: every language's previews and queue, the overview, and the lists of languages and messages. It translates, rewrites, redirects and deletes at random, with downloads, reviews and saves of spreadsheets, and lists and saves of replacements, in between, and then kills and restarts the server. It does that on a small product, and on one of 3,000 messages, 300 screens and 20 languages. It also imports, reads and deletes with 50,000 messages on one screen, and with 12,000 screens. Set SEED to try other changes. test/large_sheet.py downloads, reviews and saves 10,003 rows, in files of 5 MB and of 20 MB. test/large_replacement.py lists and replaces a term in 10,003 translations, of 100 characters and of 1,950.
 
 ## The code
 Start at src/state.stet, which has the data and its rules, and then read src/coverage.stet. The page is in site/, and what both sides use is in share/. No table is private, since the whole team reads every row. After changing a saved type, run `stet accept`.
@@ -46,6 +48,8 @@ The page is made of Stet's own parts. These might have fitted, and were left:
 - **extra/data_table's grid,** since editing in a cell would hide the note, the screens and the rewrite that a translator has to see.
 - **uploads, for importing messages,** since an import is pasted, where its mistakes can be corrected, and no file is kept.
 - **extra/diff_view, in an upload's review,** since that shows two whole wordings side by side, each in its own direction, and rival translations aren't edits of each other.
+- **extra/diff_view, in a list of replacements,** since it merges two wordings into one, and a translator has to read the result whole, in its own direction and with its placeholders marked.
+- **widgets/dialog, for find and replace,** since a list of thousands needs the whole screen.
 - **extra/zoomable and tooltips,** since previews are ordinary text, and each figure has its words beside it.
 
 ## Putting it online

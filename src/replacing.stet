@@ -124,7 +124,7 @@ fn judge(would_read: Text?, saved: Translation, message: Message) -> Outcome {
     return :skipped(refusal.message)
   }
 
-  // Saving it would make it count for a rewrite that the list doesn't show.
+  // Saved as if by hand, it would count for a rewrite that the list doesn't show.
   if not coverage.counts(saved, message) {
     return :skipped("The original has been rewritten. Open it, and read the new wording first.")
   }
