@@ -13,29 +13,37 @@ Sign in at http://127.0.0.1:8081, and set up your product or press "Load the sam
     stet test --thorough --scripts
 
 ## What's proved, and what's tested
+The proofs are about the server's answers and what it saves. These gaps apply to every rule below:
+- **Nothing about the page is proved.** That it shows what the server said, and sends what the person read and chose, is only tested. That includes which original a translator was looking at, and which rows were shown as ready.
+- **Finding the placeholders in a text is only tested,** and only names in braces are looked for. A translation with "the right placeholders" can still lose a `%s` or break a plural.
+- **"Accepted" means that the rules allow it.** A request can still be refused for its size, which is about 2 MB for an import or a deletion. Except for previews, it's only tested that a request doesn't crash.
+- **Signing in and the store are Stet's, and are trusted.** That a save survives a restart, and that an interrupted one keeps all or nothing, is only tested.
+
 | Proved | Only tested |
 |-|-|
-| **A chain never loops,** and ends with the original, whatever code changes the languages. The test for a loop refuses a new fallback exactly if its chain leads back (src/fallbacks.stet). A language that's added or changed gets the fallback that was chosen. Adding, changing or removing one leaves the others' names and fallbacks alone. A changed one gets just the translators who were chosen, and changing or removing it leaves the others' translators alone (src/languages.stet). | That the forms pass on what the developer chose, and that a good request gets past the other checks, such as for a name that's taken. |
-| **A preview never mixes languages.** It has all of its screen's messages in order, under their own names, in the first language that covers them along the chain of the one that was asked for. Each translation in it was made from today's original. The gallery has every screen once (src/previews.stet). | The gallery's order, the names of languages, how each line looks, and what a screen's page says that each language lacks. Which previews the workbench shows, and the overview's table of screens. |
-| **There always is a preview** of a screen and a language that exist. Neither query refuses one or panics, unless the store finds a fault in itself (src/previews.stet). That needs a screen's messages to exist, as they do in any state that can be saved (src/state.stet). | |
-| **A save is accepted exactly if** it's by one of the language's translators, the message still reads as the request says, the saved translation is still the one that they saw, and the text isn't blank or too long and has the right placeholders. It saves what was typed, for that original, and changes nothing else. Removing a translation changes nothing else either (src/translations.stet). | That the page names the wording which the translator read. Finding the placeholders in a text. The claims ask Stet's `Edit.over` what was typed and whether it's stale, so that's tested too. |
-| **Each uploaded row gets the first verdict that fits,** from blank to ready. A rewritten one comes with today's original, and a conflict with what the desk holds (src/verdicts.stet). A review has every row that was read, in order (src/sheet_uploads.stet). | Reading and refusing a file, and its rows' numbers. The counts, the screens that would become whole, an invalid row's reason, and the links. That only a language's translators get a review. |
-| **An upload's save is accepted exactly if** it's by one of the language's translators, no name comes twice, and every row is still ready. Each is saved as it was sent, under the uploader's name, for the original in its own row. A translation is replaced only if its row has it as `saved`, and nothing else changes (src/sheet_uploads.stet). | That the page sends just the rows that it showed as ready, and gives a fresh review. That a refused or interrupted save keeps none of its rows. |
-| **A downloaded row is blank or unchanged** if its cells come back as they were, and nothing has changed since. So it can't be saved (src/sheet_downloads.stet). | That the cells do come back exactly, and that none begins as a formula does. No real spreadsheet program has been tried. Which rows a download has, their order, and what else is in them. |
-| **A list of replacements** has each of the language's translations that has the text, once, in order of name, and no others. Each is as it reads and as it would read, unless that's over 8,000 bytes. It's ready exactly if it's current and the result isn't blank or too long and has the right placeholders. Only the language's translators get a list, and only for a text that isn't empty or the same as its replacement (src/replacing.stet). | A skipped one's reason, and that the list doesn't panic. The claims ask Stet's `contains` and `replace` what matches, so that's tested too. |
-| **A replacement is accepted exactly if** its sender could get that list, and each translation that it names is still ready, with the words and the time that were listed. All of those are then replaced once, under the sender's name and with the time of the save. Nothing else changes, and no translation comes to count for another original. A refused one changes nothing (src/replacing.stet). | That the page sends just those that it showed as ready, says how many, and gives a fresh list. That a save doesn't panic, and that an interrupted one keeps all or none. |
-| **A rewrite carries no translation over.** It saves the new wording and leaves every translation as it was (src/messages.stet). No mutation saves one for any original but today's (src/state.stet). An import changes no message or translation that's already there (src/importing.stet). | The statuses and counts on the pages for messages, and the workbench's hint. |
-| **A deletion takes nobody else's work.** Deleting messages leaves the other messages and their translations alone (src/messages.stet), and removing a language leaves the others' translations (src/languages.stet). | That either is refused if the number of translations has changed. |
-| **A language's queue** has each message that it lacks once, and no others. Each has the right status, the number of screens that it's on and the number that it would complete. What holds back the most comes first, and then what completes the most. Nothing outdated is listed as done (src/backlog.stet). | That a full tie goes to the older message, and that all that's done is listed. |
-| **The overview's ranking** has up to eight missing or outdated translations that hold back a screen, each once, with the same figures and order. One is left out only for eight that hold back at least as many (src/overview.stet). | Full ties, which of those that hold back as many get the last places, and the totals. |
-| **Only developers change** messages, screens, languages and their translators. **Only a language's translators write in it,** under their own names, though its translations go with a deleted message or language. Both hold for every mutation (src/state.stet). | That visitors see nothing, and that translators can't see email addresses. |
+| **A fallback chain never loops,** and always ends with the original. The check for a loop objects to a new fallback only if it would make one (src/fallbacks.stet). | |
+| **A language gets the fallback and the translators that were chosen.** Adding, changing or removing one leaves the others' names and fallbacks alone. Changing or removing one leaves their translators alone too (src/languages.stet). | That a good request gets past the other checks, such as for a name that's taken. |
+| **A preview never mixes languages.** It has all of its screen's messages, in order and under their own names, in the first language along the chain that covers them. Each translation in it was saved for today's original. The gallery has every screen once (src/previews.stet). | The gallery's order, the names of languages, and what a screen's page says that each language lacks. The workbench's previews, the overview's table of screens, and the JSON download. |
+| **Every screen has a preview in every language** (src/previews.stet). This relies on a screen's messages existing, which is checked on every change. | |
+| **A translation is accepted exactly if** it's by one of the language's translators, is for today's original, and replaces the translation that they saw. It also can't be blank or too long, and needs the right placeholders. What was typed is saved for that original, and nothing else changes. Removing a translation changes nothing else either (src/translations.stet). | Noticing that someone else has saved meanwhile, and passing on what was typed, which Stet's forms do. |
+| **Each uploaded row gets the first verdict that fits,** in the order that NOTES.md gives. A rewritten row comes with today's original, and a conflict with the desk's translation (src/verdicts.stet). A review has every row that was read, in order (src/sheet_uploads.stet). | Reading or refusing a file, and numbering its rows. The counts, the screens that would become whole, an invalid row's reason, and the links. That only a language's translators get a review. |
+| **An upload is accepted exactly if** it's by one of the language's translators, no name comes twice, and every row that's sent is still ready. Each is saved under the uploader's name, for the original in its own row. It replaces only the translation in that row's `saved` column, and nothing else changes (src/sheet_uploads.stet). | That a refused upload keeps none of its rows, and is reviewed afresh. |
+| **A downloaded row that comes back untouched saves nothing,** if the desk hasn't changed since (src/sheet_downloads.stet). | That cells survive being written to the file and read back, and that none begins as a formula does. No real spreadsheet program has been tried. Which rows a download has, their order, and what else is in them. |
+| **A list of replacements has just the language's translations that have the text,** once each, in order of name. Each comes with how it would read, unless that's over 8,000 bytes. It's ready exactly if it's current and the workbench would accept the result. Only the language's translators get a list, and the text to find can't be empty or the same as its replacement (src/replacing.stet). | Matching and replacing the text, which Stet's library does. A skipped one's reason. |
+| **A replacement is accepted exactly if** its sender could get that list, and each translation in it is still ready, with the words and the time that were listed. All of them are then changed once, under the sender's name and with the time of the save. Nothing else changes, and none comes to count for another original. A refused replacement changes nothing (src/replacing.stet). | The number that's said to have changed, and the fresh list after a refusal. |
+| **A rewrite carries no translation over.** It saves the new wording, and leaves every translation as it was (src/messages.stet). Nothing can save a translation for any original but today's (src/state.stet). An import changes no message or translation that's already there (src/importing.stet). | What an import adds. The statuses and counts on the pages for messages, and the workbench's hint. |
+| **Deleting messages leaves the other messages and their translations alone** (src/messages.stet). Removing a language leaves the other languages' translations alone (src/languages.stet). A deleted message or language does take its own translations, whoever wrote them. | That either is refused if the number of its translations has changed. That removing a language or deleting a screen keeps the messages. |
+| **A language's queue has just the messages that it lacks,** once each. Each has the right status, the number of screens that it holds back, and the number that it would complete. What holds back the most comes first, and then what completes the most. Nothing outdated is listed as done (src/backlog.stet). | That a tie on both numbers goes to the older message, and that everything that's done is listed. |
+| **The overview ranks the eight missing or outdated translations that hold back the most screens,** or all that hold back any if there are fewer. Each comes once, with the queue's numbers and in its order (src/overview.stet). | Which get the last places when several hold back as many, the order of a tie on both numbers, and the totals. |
+| **Only developers and admins change** messages, screens, languages and who translates them. **Only a language's translators write in it,** under their own names, though its translations go with a deleted message or language. Both hold for every kind of change (src/state.stet). | That visitors see nothing, and that translators can't see email addresses. Who may invite people, disable them and give roles. |
 
-These are checked on every change, which saves nothing if one fails. That no mutation sets them off is only tested.
+These are checked on every change, which saves nothing if one fails. That ordinary use never fails one is only tested.
 - A screen's messages exist, and none is on it twice.
 - A translation's language and message exist, and nothing refers to a deleted message.
-- Only a developer sets someone else's name.
+- Only a developer or an admin sets someone else's name.
+- A new message's id is unused.
 
-The proofs take Stet's store at its word, and stop at what a query or a mutation returns. Nothing about the page is proved, nor is what an import adds, or the JSON download. That a new message's id is unused is checked on every call. Scenes in src/*.tests use the page as several people, with stale screens, races, lost replies and restarts.
+The tests in src/*.tests use the page as several people, with stale screens, races, lost replies and restarts.
 
 test/large_product.py compares the built server with a plain model: every language's previews and queue, the overview, and the lists of languages and messages. It translates, rewrites, redirects and deletes at random, with downloads, reviews and saves of spreadsheets, and lists and saves of replacements, in between, and then kills and restarts the server. It does that on a small product, and on one of 3,000 messages, 300 screens and 20 languages. It also imports, reads and deletes with 50,000 messages on one screen, and with 12,000 screens. Set SEED to try other changes. test/large_sheet.py downloads, reviews and saves 10,003 rows, in files of 5 MB and of 20 MB. test/large_replacement.py lists and replaces a term in 10,003 translations, of 100 characters and of 1,950.
 
