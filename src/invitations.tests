@@ -1,8 +1,10 @@
 // What becomes of invitations when their senders are disabled or demoted.
+import calls { ExportCall }
+import tasks
 import server/scenarios { TestClient, anonymous, checkpoint, kill, start, wait }
 import ./account { mailed_code, signed_in }
 import ./main { play }
-import ./people { invited }
+import ./people { id_of, invited }
 import ./reset
 import ./roles { Role }
 
@@ -78,5 +80,112 @@ test "a demoted admin keeps only the invitations that they could still send" {
     admin.send(Server.people.set_role(boss_id, :admin))
     expect names_in_people(admin) == ["admin", "boss"]
     for code in codes { expect not joins_by(code) }
+  })
+}
+
+// ## Any order of events
+
+// Ann and Bo start as admins. Once a guest has joined, someone new takes their place.
+type Sender = ann | bo
+type Guest = p | q
+
+type Event =
+  | invites(Sender, Guest, Role)
+  | joins(Guest)
+  | disables_sender(Sender)
+  | gives_sender(Sender, Role)
+  | gives_guest(Guest, Role)
+  | restarts
+
+data Link { name: Text, code: Text, sender: Sender, role: Role, is_good: Bool = true }
+
+table may_invite(sender: Role, guest: Role) -> Bool {
+  :admin     | _           => true
+  :developer | :translator => true
+  _          | _           => false
+}
+
+fn is_done(client: TestClient, call: ExportCall<()>) -> Bool {
+  client.send(call) catch refusal {
+    expect refusal.kind is :forbidden
+    return false
+  }
+
+  true
+}
+
+test "a link works until it's used, or its last sender is disabled or can no longer send it" (
+  events: [Event; 80],
+) {
+  set_time_limit(5m)
+  play(() => {
+    admin = signed_in("admin")
+    var clients = Map.of(Sender.all, it => (it, invited(it.name, :admin).0))
+    var roles = Map.of(Sender.all, it => (it, Role.admin))
+    var links = Map<Guest, Link>(), joined = List<Text>()
+    for event in events {
+      match event {
+        :invites(sender, guest, role) => {
+          (client, since) = (clients.get(sender) else never, checkpoint())
+          name = "{guest.name}{joined.count(it => it.starts_with(guest.name))}"
+          if is_done(client, Server.people.invite("A guest", "{name}@example.com", role)) {
+            links[guest] = Link { name, code: mailed_code(name, since), sender, role }
+          }
+        }
+        :joins(guest) => if links.swap_remove(guest) is some(link) {
+          expect joins_by(link.code) == link.is_good
+          if link.is_good { joined.push(link.name) }
+        }
+        :disables_sender(sender) => {
+          for is_disabled in [true, false] {
+            admin.send(Server.people.set_disabled(id_of(admin, sender.name), is_disabled))
+          }
+
+          clients[sender] = signed_in(sender.name)
+          for _, edit link in links {
+            if link.sender == sender { link.is_good = false }
+          }
+        }
+        :gives_sender(sender, role) => {
+          admin.send(Server.people.set_role(id_of(admin, sender.name), role))
+          is_demotion = role.rank() < (roles.get(sender) else never).rank()
+          roles[sender] = role
+          for _, edit link in links {
+            if is_demotion and link.sender == sender and not may_invite(role, link.role) {
+              link.is_good = false
+            }
+          }
+        }
+        :gives_guest(guest, role) => if edit links.get(guest) is some(link) and link.is_good {
+          admin.send(Server.people.set_role(id_of(admin, link.name), role))
+          link.role = role
+        }
+        :restarts => start([])
+      }
+
+      waiting = links.values().filter(it => it.is_good).map(it => it.name)
+      expect names_in_people(admin)[3..] == (joined + waiting).sorted()
+    }
+
+    for _, link in links { expect joins_by(link.code) == link.is_good }
+  })
+}
+
+test "an invitation that races with its sender's removal doesn't outlast it" {
+  set_time_limit(120s)
+  play(() => {
+    (admin, (boss, boss_id)) = (signed_in("admin"), invited("boss", :admin))
+    code = invite(boss, "p", :admin)
+    removing =
+      each(Server.people.set_disabled(boss_id, true), Server.people.set_role(boss_id, :developer))
+    replies = simulate(only: [], () => tasks.map_index(3, i => match i {
+      0 => admin.post_call(removing)
+      1 => boss.post_call(Server.people.invite("q", "q@example.com", :admin))
+      else => anonymous().post_call(Server.reset.set_password(code, "a-password"))
+    }))
+
+    expect replies[0].status() == 200
+    expect names_in_people(admin)[2..] == if replies[2].status() == 200 { ["p"] } else { [] }
+    expect admin.send(Server.people.list()).all(it => not it.is_invited)
   })
 }
