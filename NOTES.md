@@ -19,6 +19,7 @@
 13. An upload saves just the rows that were shown as ready, all or none. It never adds or changes a message, a screen or another language.
 14. A replacement saves just the changes that were listed, all or none.
 15. A replacement never changes an original, a note, another language, or a translation that doesn't have the text.
+16. Nobody joins by an invitation whose last sender has since been disabled, or lost the right to send it.
 
 | Who | May |
 |-|-|
@@ -29,6 +30,8 @@
 
 ## Other rules
 - People join by invitation alone. Everyone who has joined reads all of the wording, and a server holds one product.
+- Disabling someone withdraws their unaccepted invitations, and demoting them withdraws those that they could no longer send, going by the role that each gives by then. Enabling or promoting them brings none back.
+- An invitation belongs to whoever sent it last, even if an admin then changes its role. One from before the desk recorded senders belongs to nobody until it's sent again.
 - A screen is held back in a language even if a close fallback covers it. A missing message counts each of its screens once, however many languages fall back on its language.
 - A save from before a rewrite is refused unless the rewrite has been undone, and what was typed stays. If a rewrite arrives while a message is open, its translator has to say that they've read it before they can type or save.
 - An outdated translation is kept, and is ranked as a missing one is. Saving it unchanged confirms it for the new wording, though not in the first second that it's open.

@@ -3,6 +3,7 @@ import calls { ExportCall }
 import tasks
 import server/scenarios { TestClient, anonymous, checkpoint, kill, start, wait }
 import ./account { mailed_code, signed_in }
+import ./languages { add_languages, assign, language }
 import ./main { play }
 import ./people { id_of, invited }
 import ./reset
@@ -80,6 +81,20 @@ test "a demoted admin keeps only the invitations that they could still send" {
     admin.send(Server.people.set_role(boss_id, :admin))
     expect names_in_people(admin) == ["admin", "boss"]
     for code in codes { expect not joins_by(code) }
+  })
+}
+
+test "an invitation goes with its sender even if it's disabled, or has been given a language" {
+  play(() => {
+    (admin, (boss, boss_id)) = (signed_in("admin"), invited("boss", :admin))
+    _ = invite(boss, "t", each(Role.all))
+    add_languages(admin)
+    assign(admin, "fr", [id_of(admin, "t"), boss_id])
+    admin.send(Server.people.set_disabled(id_of(admin, "t"), each(true, false)))
+    admin.send(Server.people.set_disabled(boss_id, true))
+    expect names_in_people(admin) == ["admin", "boss"]
+    expect language(admin, "fr").settings.translator_ids == [boss_id]
+    expect joins_by(invite(admin, "t", :translator))
   })
 }
 

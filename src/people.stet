@@ -64,37 +64,58 @@ data Invitation { name: UserName, email: Text, role: Role }
 
 Invitation is backend.Change {
   fn save(self, staff: Staff, edit db: State, edit tx: Tx) {
-    if @role is not :translator { roles.check_at_least(staff.role, :admin) }
+    roles.check_at_least(staff.role, @role.least_inviter())
     member = password_reset.invite(edit tx, @email, members.as_staff(staff), database)
     members.set_role(edit tx, member.id, @role.rank(), members.as_staff(staff), database)
     db.names.put(member.id, @name)
+    db.inviters.put(member.id, staff.id)
   }
 }
 
 // Removes someone who hasn't accepted, which ends their link and frees their address.
 export mutation withdraw(staff: Staff, edit db: State, edit tx: Tx, id: Text) {
+  remove_invited(staff, edit db, edit tx, id)
+}
+
+fn remove_invited(staff: Staff, edit db: State, edit tx: Tx, id: Str) {
   members.withdraw_invitation(edit tx, id, members.as_staff(staff), database)
   db.names.remove(id)
+  db.inviters.remove(id)
   for tag in db.teams.all().keys() {
     _ = db.teams.update(tag, team => team.retain(other => other != id))
   }
 }
 
-export mutation set_role(staff: Staff, edit _db: State, edit tx: Tx, id: Text, role: Role) {
+// Withdraws the unaccepted invitations of someone who now has only the rights of `role`, apart from
+// those that they could still send.
+fn withdraw_sent_by(staff: Staff, edit db: State, edit tx: Tx, inviter_id: Str, role: Role) {
+  for id in db.inviters.all().keys() {
+    if db.inviters.get(id) != inviter_id { continue }
+    guest = tx.members.get(id) else panic("an inviter's row goes with the account")
+    if guest.invited and role.rank() < roles.with_rank(guest.role).least_inviter().rank() {
+      remove_invited(staff, edit db, edit tx, id)
+    }
+  }
+}
+
+export mutation set_role(staff: Staff, edit db: State, edit tx: Tx, id: Text, role: Role) {
   roles.check_at_least(staff.role, :admin)
+  is_demotion = tx.members.get(id) is some(member) and role.rank() < member.role
   members.set_role(edit tx, id, role.rank(), members.as_staff(staff), database)
+  if is_demotion { withdraw_sent_by(staff, edit db, edit tx, id, role) }
 }
 
 // For someone who has left. They're signed out and can't sign in, and their rows stay.
 export mutation set_disabled(
   staff: Staff,
-  edit _db: State,
+  edit db: State,
   edit tx: Tx,
   id: Text,
   is_disabled: Bool,
 ) {
   if is_disabled {
     members.disable(edit tx, id, members.as_staff(staff), database)
+    withdraw_sent_by(staff, edit db, edit tx, id, :translator)  // who can't invite anyone either
   } else {
     members.enable(edit tx, id, members.as_staff(staff), database)
   }

@@ -65,6 +65,9 @@ pub TranslationIndexes is store.Indexes<(Text, Text), Translation> {
 pub type State {
   // By user id. Show these to others, and not email addresses.
   pub names: store.Table<Text, UserName> = store.Table(),
+
+  // The id of whoever last invited each person, by that person's id. Older releases didn't save it.
+  pub inviters: store.Table<Text, Text> = store.Table(),
   pub languages: Languages = Languages("en", "English"),
 
   // The ids of each language's translators, by its tag.
@@ -130,11 +133,17 @@ pub State is saved_state.Stored {
   // This runs after every change, whichever mutation made it. If a rule is broken, nothing is
   // saved.
   fn rules(before: State, after: State, edit tx: saved_state.Tx) {
-    State { names, languages, teams, messages, screens, translations } = after
+    State { names, inviters, languages, teams, messages, screens, translations } = after
     is_developer = tx.role >= Role.developer.rank()
 
     only_own_name = names.all_changes(before.names, (member_id, _, _) => member_id == tx.user_id)
     tx.guard_rule("only a developer can set someone else's name", is_developer or only_own_name)
+
+    is_by_inviter = inviters.all_changes(before.inviters, (_, _, inviter_id) => {
+      is_developer and (inviter_id is none or inviter_id == tx.user_id)
+    })
+
+    tx.guard_rule("an invitation belongs to the developer who sends it", is_by_inviter)
 
     is_product_unchanged = languages == before.languages
       and teams.all_changes(before.teams, (_, _, _) => false)

@@ -33,6 +33,12 @@ test "only a developer can set someone else's name" {
   expect takes_a_developer(db => db.names.put("bo", "Bo"))
 }
 
+test "an invitation belongs to the developer who sends it" {
+  expect takes_a_developer(db => db.inviters.put("cy", "dev"))
+  expect not is_allowed("ann", :translator, db => db.inviters.put("cy", "ann"))
+  expect not is_allowed("dev", :admin, db => db.inviters.put("cy", "ann"))
+}
+
 test "only a developer can change the product" {
   message = Message { name: "buy", original: "Buy" }
   id = each("pay", "new")
