@@ -4,9 +4,10 @@ import server/scenarios { TestClient, anonymous, kill, start, wait }
 import ./languages { assign }
 import ./mailroom { french, french_before, open_mailroom }
 import ./main { play }
-import ./messages { rewrite }
+import ./messages { add_message, rewrite }
 import ./previews
 import ./shop { Shop }
+import ./backlog
 
 const courriel = Terms { find: "e-mail", replacement: "courriel" }
 
@@ -103,6 +104,62 @@ test "an outdated translation is listed, but skipped" with scenarios {
     ]
     expect shown(shop, "Retour", "")
       == ["back is skipped: Enter a translation of up to 2,000 characters."]
+  })
+}
+
+const rides = `{n, plural, one {# course} other {# courses}}`
+
+fn open_bike_shop() -> Shop {
+  shop = Shop.empty()
+  for (name, original, text) in [
+    ("count", `{n, plural, one {# ride} other {# rides}}`, rides),
+    ("by", "From %s", "De %s"),
+    ("send", "Send", "Envoyer"),
+  ] {
+    _ = add_message(shop.admin, name, original, [])
+    shop.translate("fr", name, text)
+  }
+
+  shop
+}
+
+const alters = "is skipped: This would alter a placeholder. Open it, and make the change by hand."
+
+test "one whose placeholder would be altered is skipped, and says so" with scenarios {
+  play(() => {
+    shop = open_bike_shop()
+    for (find, replacement) in [("one", "une"), ("plural", "pluriel"), ("#", "n°")] {
+      expect shown(shop, find, replacement) == ["count {alters}"]
+    }
+
+    expect shown(shop, "course", "trajet")
+      == [`count: {n, plural, one {# trajet} other {# trajets}}`]
+    expect shown(shop, "s", "x")
+      == ["by {alters}", `count: {n, plural, one {# courxe} other {# courxex}}`]
+    expect shown(shop, "De", "Par") == ["by: Par %s"]
+    expect shown(shop, "De %s", "Par %s") == ["by: Par %s"]
+
+    terms = Terms { find: "er", replacement: "ez" }
+    expect shown(shop, "er", "ez") == ["count {alters}", "send: Envoyez"]
+    forced = Server.replacing.save("fr", terms, listing(shop.ann, terms).map(it => it.listed))
+    expect shop.ann.send(forced) fails e and e.code == "stale_list"
+    shop.ann.send(pressing(shop, terms))
+    expect shop.ann.send(Server.backlog.queue("fr")).done.map(it => it.translation)
+      == ["De %s", rides, "Envoyez"]
+  })
+}
+
+test "the other reasons for skipping come before an altered placeholder" with scenarios {
+  play(() => {
+    shop = open_bike_shop()
+    expect shown(shop, "De %s", "")
+      == ["by is skipped: Enter a translation of up to 2,000 characters."]
+    expect shown(shop, `{n`, `{m`)
+      == [`count is skipped: Keep {n} as it is, so that the product can fill it in.`]
+    rewrite(shop.admin, shop.id("by"), "By %s")
+    expect shown(shop, "%s", "%x") == [
+      "by is skipped: The original has been rewritten. Open it, and read the new wording first.",
+    ]
   })
 }
 
