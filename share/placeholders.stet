@@ -30,9 +30,11 @@ fn leading_placeholder(wording: Str) -> Piece? {
   (opening, closing) = (text[..depth], `}`.repeat(depth))
   inside = try text[depth..].strip_suffix(closing)
   name = inside.cut(',').0.trim()
-  is_name = not name.is_empty()
-    and name.chars.all(c => unicode.is_word_char(c) or c is '_' | '.' | '-' | '$')
-  if is_name { Piece { text, placeholder: "{opening}{name}{closing}" } } else { none }
+  if is_name(name) { Piece { text, placeholder: "{opening}{name}{closing}" } } else { none }
+}
+
+fn is_name(text: Str) -> Bool {
+  not text.is_empty() and text.chars.all(c => unicode.is_word_char(c) or c is '_' | '.' | '-' | '$')
 }
 
 // From the brace that `text` starts with to the one that closes it, if any does.
@@ -47,13 +49,15 @@ fn leading_pair(text: Str) -> Str? {
   none
 }
 
-// The wordings that a placeholder chooses between, such as a plural's "ride" and "rides".
-fn choices(placeholder: Str) -> List<Text> {
-  var found = List<Text>(), rest = placeholder.cut(',').1 else ""
-  while rest.find('{') is some(start) {
-    choice = leading_pair(rest[start..]) else panic("a placeholder's braces are all closed")
-    found.push(choice[1..choice.size - 1])
-    rest = rest[start + choice.size..]
+// Where each wording that a placeholder chooses between starts and ends, such as a plural's "ride"
+// and "rides".
+fn choices(placeholder: Str) -> List<(Int, Int)> {
+  var found = List<(Int, Int)>(), at = placeholder.find(',') else placeholder.size
+  while placeholder[at..].find('{') is some(offset) {
+    start = at + offset
+    choice = leading_pair(placeholder[start..]) else panic("a placeholder's braces are all closed")
+    at = start + choice.size
+    found.push((start + 1, at - 1))
   }
 
   found
@@ -66,7 +70,7 @@ pub fn names(wording: Str) -> List<Text> {
     for piece in pieces(text) {
       name = piece.placeholder else continue
       if not found.has(name) { found.push(name) }
-      unread.append(choices(piece.text))
+      for (start, end) in choices(piece.text) { unread.push(piece.text[start..end]) }
     }
   }
 
@@ -85,6 +89,72 @@ pub fn mismatch(original: Str, translation: Str) -> Text? {
 
   invented = try given.first_where(name => not wanted.has(name))
   "The original has no {invented}, so the product couldn't fill it in."
+}
+
+const signs = ascii_set(`{%#`)
+const percent_sign = ascii_set("%")
+const digits = ascii_set("0123456789")
+
+// All that the product reads as an instruction, in order: what's in a placeholder's braces apart
+// from its choices, a plural's #, and formats such as %s.
+// allow(may-not-terminate): A choice is shorter than its wording, which has up to 2,000 characters.
+pub fn fixed_parts(wording: Str, is_in_plural: Bool = false) -> List<Text> {
+  var found = List<Text>(), at = 0
+  while wording[at..].bytes.find_in(signs) is some(offset) {
+    at += offset
+    rest = wording[at..]
+    if rest[0] == '{' and leading_placeholder(rest) is some(piece) {
+      found.append(fixed_parts_of_placeholder(piece.text, is_in_plural))
+      at += piece.text.size
+    } else if leading_format(rest, is_in_plural) is some(format) {
+      found.push(format)
+      at += format.size
+    } else {
+      at += 1
+    }
+  }
+
+  found
+}
+
+fn fixed_parts_of_placeholder(placeholder: Str, is_in_plural: Bool) -> List<Text> {
+  kind = (placeholder.cut(',').1 else "").cut(',').0.trim()
+  var found = List<Text>(), at = 0
+  for (start, end) in choices(placeholder) {
+    found.push(placeholder[at..start])
+    found.append(
+      fixed_parts(placeholder[start..end], is_in_plural: is_in_plural or kind != "select")
+    )
+    at = end
+  }
+
+  found.push(placeholder[at..])
+  found
+}
+
+// What the product fills in, but `names` doesn't look for.
+fn leading_format(wording: Str, is_in_plural: Bool) -> Str? {
+  match wording[0] {
+    '#' => if is_in_plural { wording[..1] } else { none }
+    '%' => leading_percent_format(wording)
+    else => leading_braced_format(wording)
+  }
+}
+
+// %s or %1$s. It includes any % before it, since one more of those would escape it.
+fn leading_percent_format(wording: Str) -> Str? {
+  number_start = wording.bytes.skip(0, percent_sign)
+  number_end = wording.bytes.skip(number_start, digits)
+  is_numbered = number_end > number_start and wording[number_end..].starts_with("$")
+  last = if is_numbered { number_end + 1 } else { number_start }
+  if (try wording.bytes.get(last)) is 's' | 'd' | 'f' | '@' { wording[..last + 1] } else { none }
+}
+
+// {0:N2} or {{ user.name | upcase }}.
+fn leading_braced_format(wording: Str) -> Str? {
+  text = try leading_pair(wording)
+  is_doubled = text.starts_with(`{{`) and text.ends_with(`}}`)
+  if is_doubled or is_name(text[1..].cut(':').0.trim()) { text } else { none }
 }
 
 test "a translation may reorder and repeat placeholders, but not drop or invent one" {

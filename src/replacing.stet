@@ -62,6 +62,13 @@ export mutation save(edit db: State, edit tx: Tx, tag: Text, terms: Terms, ready
   claim changes_only_listed(old db, db, tag, terms, ready)
   claim identical(db, State { ..old db, translations: db.translations })
 
+  // No placeholder is altered, in any translation.
+  claim every key: (Text, Text) {
+    if db.translations.row(key) is some(saved) and (old db).translations.row(key) is some(was) {
+      placeholders.fixed_parts(saved.text) == placeholders.fixed_parts(was.text)
+    }
+  }
+
   // Nothing comes to count for an original that its translator never saw, or stops counting.
   claim every key: (Text, Text) {
     db.translations.row(key)?.source == (old db).translations.row(key)?.source
