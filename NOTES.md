@@ -1,7 +1,7 @@
 # Notes
 
 ## Open questions
-- **Should find and replace change an outdated translation?** Here it's listed, but skipped. The ticket has each one saved as if by hand, which would make it current for a rewrite that its translator was never shown, against rule 4. Changing it and leaving it outdated would mean allowing saves for an old original, which nothing may do today. So it keeps the old term until someone opens it, and counts with that term if the rewrite is undone.
+None.
 
 ## Rules that must always hold
 1. A previewed screen never mixes languages.
@@ -20,6 +20,7 @@
 14. A replacement saves just the changes that were listed, all or none.
 15. A replacement never changes an original, a note, another language, or a translation that doesn't have the text.
 16. Nobody joins by an invitation whose last sender has since been disabled, or lost the right to send it.
+17. A replacement never alters a placeholder's fixed parts: what's in its braces other than the wordings that it chooses between, a plural's `#`, and `%s`, `%d`, `%f` or `%@`, also when numbered, as in `%1$s`.
 
 | Who | May |
 |-|-|
@@ -39,7 +40,7 @@
 - A tie in a ranking goes to what would complete more screens, then to the language's name, and then to the older message. The overview shows the first eight that hold back a screen.
 - A translation is saved just as it was typed, with any spaces at its ends. It can't be blank, or over 2,000 characters.
 - A translation has to have the same placeholders as its original, such as `{name}`, in any order. That includes those inside a plural, and `{{name}}` isn't `{name}`. A name has letters of any script, digits, and `_ . - $`.
-- Only names in braces are checked. A translation can drop `%s` or `{0:N2}`, or change a plural's own words, such as `plural` and `other`, and still count.
+- The workbench and uploads check only names in braces. A translation can drop `%s` or `{0:N2}`, or change a plural's own words, such as `plural` and `other`, and still count.
 - A message is on a screen at most once. A screen with no messages is left out of every count.
 - Screens, and languages, can't have names that differ only in their capitals. Naming a screen that doesn't exist makes it.
 - The original starts as English, and can be replaced only while it's the only language. Replacing it keeps the messages that were written in the old one. No other language's tag can change.
@@ -61,7 +62,8 @@
 ### Find and replace
 - Matching is exact, with capitals, accents and spaces, and may be part of a word. Every occurrence is replaced, from left to right without overlapping, and what's put in isn't searched again. The replacement may be empty. The text to find can't be, and can't be the same as its replacement.
 - The list has each of the language's translations that has the text, by its message's name, as it reads and as it would read. A result of over 8,000 bytes, which is more than any translation can take, isn't shown.
-- One that the workbench would refuse is skipped, with the workbench's reason. Failing that, an outdated one is skipped, and says so.
+- One that the workbench would refuse is skipped, with the workbench's reason. Failing that, an outdated one is skipped, and so keeps the old term if its rewrite is undone. Failing that, one whose fixed parts would be altered is skipped. Each says why.
+- Adding a fixed part, removing one, or moving one past another alters them too. A match may include one that comes through whole, as in `De %s` to `Par %s`. All of `{0:N2}` or `{{ name | upcase }}` is fixed, but `{two words}`, `%.2f` and a `#` outside a plural are plain text.
 - One press saves the rest, on every page of the list, under the presser's name and with the time of the press. A translation that has gained the text since the list, or was skipped in it, is left alone.
 - Nothing is saved if one of the rest has since been removed, outdated by a rewrite, or saved again, even with the same words. The translator is told so, and gets a fresh list, which can't be saved in its first second.
 - A press sends back the translations that it changes, so it has the room that an upload's save has, which is 60 MB.

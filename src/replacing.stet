@@ -136,6 +136,10 @@ fn judge(would_read: Text?, saved: Translation, message: Message) -> Outcome {
     return :skipped("The original has been rewritten. Open it, and read the new wording first.")
   }
 
+  if placeholders.fixed_parts(text) != placeholders.fixed_parts(saved.text) {
+    return :skipped("This would alter a placeholder. Open it, and make the change by hand.")
+  }
+
   :ready
 }
 
@@ -177,7 +181,8 @@ spec fn is_as_listed(db: State, tag: Str, listed: Listed) -> Bool {
     and saved.saved_at == listed.saved_at
 }
 
-// It has the text and is current, and the workbench would accept the result.
+// It has the text and is current, the workbench would accept the result, and no placeholder
+// changes.
 spec fn is_replaceable(db: State, tag: Str, terms: Terms, listed: Listed) -> Bool {
   message = db.messages.row(listed.message_id) else return false
   text = listed.text.replace(terms.find, terms.replacement)
@@ -187,6 +192,7 @@ spec fn is_replaceable(db: State, tag: Str, terms: Terms, listed: Listed) -> Boo
     and Wording.of(text) is not none
     and not unicode.trim(text).is_empty()
     and placeholders.mismatch(message.original, text) is none
+    and placeholders.fixed_parts(text) == placeholders.fixed_parts(listed.text)
 }
 
 spec fn is_accurate(db: State, tag: Str, terms: Terms, found: Found) -> Bool {

@@ -6,6 +6,7 @@ import io
 import json
 import os
 import random
+import re
 import subprocess
 import time
 from collections import Counter
@@ -143,8 +144,13 @@ class Model:
             if find in (text := self.saved(tag, name)):
                 after = text.replace(find, replacement)
                 is_valid = after.strip() and len(after) <= 2000 and "{" not in after
+                is_valid = is_valid and formats(after) == formats(text)
                 outcome = "ready" if is_valid and self.status(tag, name) == "current" else "skipped"
                 yield name, text, after if len(after.encode()) <= 8000 else None, outcome
+
+
+def formats(text):
+    return re.findall(r"%(?:\d+\$)?[sdf@]", text)
 
 
 def ranked(gaps):
@@ -476,7 +482,8 @@ class Desk:
         tag = pick(self.model.fallbacks)
         rows = check_download(self.model, tag, pick(["to_do", "everything"]))[:12]
         for row in rows:
-            texts = [row[tag], row["saved"], " ", "{x}", "x" * 2001, ' é, "a";\r\nb ', "Another"]
+            texts = [row[tag], row["saved"], " ", "{x}", "x" * 2001, ' é, "a";\r\nb ', "Another",
+                     "Send %s for %1$d"]
             row[tag] = random.choice(texts)
         rows.append({"name": "nowhere", "original": "Gone", tag: "Parti", "saved": ""})
         self.sheets.append((tag, rows))
@@ -508,8 +515,8 @@ class Desk:
         self.lists.append((tag, terms, check_replacements(self.model, tag, terms)))
 
     def list_a_term(self):
-        find = pick(["en", "En", " ", "m1", "for ", "Another", "oo", "é"])
-        replacement = pick({"", "en", "ooo", "é é", "{x}", "x" * 1990} - {find})
+        find = pick(["en", "En", " ", "m1", "for ", "Another", "oo", "é", "d"])
+        replacement = pick({"", "en", "ooo", "é é", "{x}", "%@", "x" * 1990} - {find})
         self.list_replacements(pick(self.model.fallbacks), find, replacement)
 
     def save_a_list(self):
