@@ -84,6 +84,35 @@ test "a developer enters a message once, whatever the network does" with scenari
   })
 }
 
+const screens_field = "On these screens"
+
+test "a screen's name is one name, whatever its punctuation" with scenarios, test_tabs {
+  play(() => {
+    shop = Shop.empty()
+    _ = add_message(shop.admin, "pay", "Pay", ["Checkout", "Checkout, step 2"])
+    shop.translate("fr", "pay", "Payer")
+    tab = shop.admin.open_tab("/messages")
+    tab.click("New message")
+    tab.type("Name", "card")
+    tab.type("Original wording", "Card")
+    tab.type(screens_field, "Checkout, step 2")
+    tab.press("enter")
+    tab.click("Add")
+    expect shown(shop, "Checkout", "fr") == "fr: Payer"
+    expect shown(shop, "Checkout, step 2", "fr") == "en: Pay | Card"
+
+    tab.visit("/messages/{shop.id("card")}")
+    tab.type(screens_field, "Sign in; code")
+    tab.press("enter")
+    tab.paste(screens_field, `Say "hi", then pay`)
+    tab.click("Save")
+    names: List<Text> = ["Checkout", "Checkout, step 2", `Say "hi", then pay`, "Sign in; code"]
+    expect shop.admin.send(Server.screens.list()).map(it => Text(it.name)) == names
+    expect shop.admin.send(Server.messages.get(shop.id("card"))).screens.map(it => Text(it))
+      == names[1..]
+  })
+}
+
 test "a developer is told what a rewrite will outdate" with scenarios, test_tabs {
   play(() => {
     shop = Shop()
