@@ -113,6 +113,46 @@ test "a screen's name is one name, whatever its punctuation" with scenarios, tes
   })
 }
 
+type Entering = typed | pasted | typed_and_left | pasted_as_lines | corrected
+
+test "each line that's entered is saved as one name, with any sign in it"
+    with scenarios, test_tabs {
+  set_time_limit(120s)
+  play(() => {
+    (admin, way) = (signed_in("admin"), each(Entering.all))
+    id = add_message(admin, "pay", "Pay", [])
+    tab = admin.open_tab("/messages/{id}")
+    signs = (Text(`!"#$%&'()*+,-./:;<=>?@[\]^_{|}~，；、`) + "`").chars.map(c => "{c}")
+    var names = List<Text>()
+    for i, some_signs in signs.chunks(6) {
+      names.push(some_signs.map(sign => "{sign}{i} {sign}").join("x"))
+    }
+
+    names.push(`"All, quoted"`)
+    for name in names {
+      match way {
+        :typed | :typed_and_left | :corrected => tab.type(screens_field, name)
+        :pasted => tab.paste(screens_field, name)
+        :pasted_as_lines => tab.paste(screens_field, " {name} \r\n\n{names[0]}")
+      }
+
+      if way is :corrected {
+        for key in ["enter", "backspace"] { tab.press(key) }
+      }
+
+      if way is :typed_and_left {
+        tab.focus("Name")
+      } else if way is not :pasted_as_lines {
+        tab.press("enter")
+      }
+    }
+
+    tab.click("Save")
+    expect admin.send(Server.screens.list()).map(it => Text(it.name)).sorted() == names.sorted()
+    expect admin.send(Server.messages.get(id)).screens.size == names.size
+  })
+}
+
 test "a developer is told what a rewrite will outdate" with scenarios, test_tabs {
   play(() => {
     shop = Shop()
