@@ -43,6 +43,7 @@ None.
 - The workbench and uploads check only names in braces. A translation can drop `%s` or `{0:N2}`, or change a plural's own words, such as `plural` and `other`, and still count.
 - A message is on a screen at most once. A screen with no messages is left out of every count.
 - Screens, and languages, can't have names that differ only in their capitals. Naming a screen that doesn't exist makes it.
+- What's typed or pasted on one line under "On these screens" is one name, whatever its punctuation, and without the spaces at its ends. Enter or leaving the field ends it.
 - The original starts as English, and can be replaced only while it's the only language. Replacing it keeps the messages that were written in the old one. No other language's tag can change.
 - Rarer tags, such as `de-1996` and `en-x-pirate`, are refused, and the misordered `zh-TW-Hant` is accepted as a language of its own.
 - A language can't be removed while another falls back on it. Removing one, or deleting a message, deletes its translations, and is refused if their number has changed since the developer was asked. One that was only edited meanwhile goes too. Deleting a screen keeps its messages.

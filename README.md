@@ -58,6 +58,7 @@ The page is made of Stet's own parts. These might have fitted, and were left:
 - **extra/diff_view, in an upload's review,** since that shows two whole wordings side by side, each in its own direction, and rival translations aren't edits of each other.
 - **extra/diff_view, in a list of replacements,** since it merges two wordings into one, and a translator has to read the result whole, in its own direction and with its placeholders marked.
 - **widgets/dialog, for find and replace,** since a list of thousands needs the whole screen.
+- **MultiSelect, for a message's screens,** since it ends a new name at a comma or a semicolon. That field is a Combobox, with chips in the same look.
 - **extra/zoomable and tooltips,** since previews are ordinary text, and each figure has its words beside it.
 
 ## Putting it online

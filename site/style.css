@@ -18,6 +18,7 @@ fieldset[name=code] { display: contents }
 .short-form { max-width: 28rem }
 .capitalized { text-transform: capitalize }
 .picker { display: grid; gap: .375rem }
+.chip-name { flex: 0 1 auto; min-width: 0; white-space: normal; overflow-wrap: anywhere; text-align: start }
 .columns { align-items: start; column-gap: 2.5rem }
 .words { white-space: pre-wrap; overflow-wrap: anywhere }
 .words var { padding-inline: .15em; border-radius: .25em; background: color-mix(in oklab, currentColor 12%, transparent); font-style: normal }

@@ -153,6 +153,44 @@ test "each line that's entered is saved as one name, with any sign in it"
   })
 }
 
+test "a screen can be picked, corrected and removed" with scenarios, test_tabs {
+  play(() => {
+    shop = Shop()
+    tab = shop.admin.open_tab("/messages/{shop.id("total")}")
+    tab.type(screens_field, "bas")
+    expect tab.texts(css("[role=option]")) == ["Basket"]
+    for key in ["down", "enter", "backspace"] { tab.press(key) }
+    expect tab.value(screens_field) == "Basket"
+    tab.press("escape")
+    tab.click("Remove: Checkout")
+    tab.click("Receipt")
+    tab.type(screens_field, "Receipt, printed")
+    tab.press("enter")
+    tab.type(screens_field, "x".repeat(81))
+    tab.press("enter")
+    expect tab.is_visible("Name a screen in up to 80 characters.")
+    expect tab.texts(css(".chip")) == ["Basket ×", "Receipt, printed ×"]
+    tab.press("enter")
+    expect shop.admin.send(Server.messages.get(shop.id("total"))).screens
+      == ["Basket", "Receipt, printed"]
+  })
+}
+
+test "Save takes a name that's still being typed, even if its chip needs another line"
+    with scenarios, test_tabs {
+  play(() => {
+    admin = signed_in("admin")
+    id = add_message(admin, "pay", "Pay", ["Cart"])
+    (tab, name) = (admin.open_tab("/messages/{id}"), "Wide, ".repeat(13) + "x")
+    tab.resize(390, 900)
+    height = tab.bounding_box(css(".multi-select")).height
+    tab.type(screens_field, name)
+    tab.click("Save")
+    expect tab.bounding_box(css(".multi-select")).height > height
+    expect admin.send(Server.messages.get(id)).screens.map(it => Text(it)) == ["Cart", name]
+  })
+}
+
 test "a developer is told what a rewrite will outdate" with scenarios, test_tabs {
   play(() => {
     shop = Shop()

@@ -1,13 +1,11 @@
 // The forms in which developers enter and rewrite messages.
 import editing { Draft }
-import text_search
-import widgets/combobox { MultiSelect, Option }
 import widgets/dialog
 import widgets/toasts
 import ../../src/messages { Details }
-import ../../src/screens
 import ../../src/state { Kind, ScreenName }
 import ./layout { DialogButtons, Field }
+import ./screens_field { ScreensField }
 
 pub view NewMessageDialog(screen: ScreenName? = none, on.close) {
   var draft = Draft<Details>.blank().preset((edit new) => {
@@ -75,32 +73,4 @@ view MessageFields(edit details: Draft<Details>) {
   </label>
   <ScreensField names={edit @details.screens}/>
   <Field label="Note for translators" value={edit @details.note}/>
-}
-
-view ScreensField(edit names: Draft<List<ScreenName>>) {
-  live known = Server.screens.list()
-  live matches = (@known else []).filter(link => text_search.contains(link.name, @search))
-  var search = ""
-
-  fn choose(options: [Option]) {
-    valid = options.filter_map(option => ScreenName.of(option.value))
-    if valid.size < options.size {
-      toasts.show("Name a screen in up to 80 characters.", kind: :error)
-    }
-
-    @names.set(valid)
-  }
-
-  <div class="picker" form-part={edit @names}>
-    <label for="screens">"On these screens"</label>
-    <MultiSelect
-      id="screens"
-      placeholder="Pick one, or name a new one"
-      allows_custom={true}
-      chosen={(@names.value() else []).map(name => Option { value: name, label: name })}
-      options={@matches.map(link => Option { value: link.name, label: link.name })}
-      on.search={@search = value}
-      on.change={choose(value)}
-    />
-  </div>
 }
