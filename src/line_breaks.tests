@@ -8,15 +8,18 @@ import ./messages { rewrite }
 import ./sheet_downloads { download }
 import ./sheet_uploads { saving_ready, upload }
 import ./shop { Shop }
+import ./verdicts { Verdict }
+import ./translations
 
 // Returns how many messages were new.
-fn import_crlf(shop: Shop, original: Str) -> Int {
-  shop.admin.send(Server.importing.add_all(json.fill(`{"Checkout": {"crlf": ?}}`, original)))
+fn import_one(shop: Shop, name: Str, original: Text) -> Int {
+  catalog = "\{\"Checkout\": \{\"{name}\": {json.encode(original)}}}"
+  shop.admin.send(Server.importing.add_all(catalog))
 }
 
 fn translated_shop() -> Shop {
   shop = Shop.empty()
-  expect import_crlf(shop, "Line one\r\nLine two") == 1
+  expect import_one(shop, "crlf", "Line one\r\nLine two") == 1
   shop.translate("fr", "crlf", "Ligne un\nLigne deux")
   shop
 }
@@ -37,7 +40,9 @@ test "undoing a rewrite on the page brings a translation back, after an import w
       expect tab.texts(css(".list .badge")) == ["Missing", status, "Missing"]
     }
 
-    for ending in ["\r\n", "\n"] { expect import_crlf(shop, "Line one{ending}Line two") == 0 }
+    for ending in ["\r\n", "\n"] {
+      expect import_one(shop, "crlf", "Line one{ending}Line two") == 0
+    }
   })
 }
 
@@ -52,5 +57,39 @@ test "a file whose line endings were converted is unchanged, until it's edited" 
     expect reviewed.rows.map(it => it.verdict) == [:ready]
     shop.ann.send(saving_ready(reviewed))
     expect shop.entry("fr", "crlf").status is :current
+  })
+}
+
+const line_breaks: List<Text> = ["\n", "\r\n", "\r"]
+
+// The last is as long as a wording can be.
+const wordings: List<Text> = ["a\nb", "\n\na\n\n", "'\n=1,\n \"b\"", "a\n".repeat(1_000)]
+
+test "a text is the same text by every way in, whichever line breaks it has" with scenarios {
+  play(() => {
+    (shop, first, second) = (Shop.empty(), each(line_breaks), each(line_breaks))
+    for i, wording in wordings {
+      (name, one, other) = ("m{i}", wording.replace("\n", first), wording.replace("\n", second))
+      expect import_one(shop, name, one) == 1
+      id = shop.id(name)
+      _ = shop.ann.send(Server.translations.save("fr", id, other, Edit.of("", one)))
+
+      expect import_one(shop, name, other) == 0
+      rewrite(shop.admin, id, other)
+      expect shop.entry("fr", name).status is :current
+
+      // Any other change to a line break is a rewrite.
+      for changed in [wording.replace("\n", " "), wording.replace("\n", "\u{2028}"), "a\n\r b"] {
+        rewrite(shop.admin, id, changed)
+        expect shop.entry("fr", name).status is :outdated
+      }
+
+      rewrite(shop.admin, id, one)
+      expect shop.entry("fr", name).status is :current
+    }
+
+    file = download(shop.ann, :everything).replace("\r\n", "\n").replace("\r", "\n")
+    reviewed = upload(shop.ann, file.replace("\n", second))
+    expect reviewed.rows.map(it => it.verdict) == wordings.map(_ => Verdict.unchanged)
   })
 }
