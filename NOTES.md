@@ -7,7 +7,7 @@ None.
 1. A previewed screen never mixes languages.
 2. A screen is previewed in the first language along the chain that covers all of it.
 3. A fallback chain never loops, and always ends with the original.
-4. A translation counts only for the original wording that its translator saw. Any change, even a comma, outdates it, and it counts again when those exact words are put back.
+4. A translation counts only for the original wording that its translator saw. Only the kind of line break is ignored. Any other change, even a comma, outdates it, and it counts again when those exact words are put back.
 5. A translation that's saved from an old screen, after a rewrite, never passes as current for the new wording.
 6. Missing translations are ranked by how many screens they hold back.
 7. Only a language's translators write in it, and each under their own name.
@@ -38,7 +38,8 @@ None.
 - An outdated translation is kept, and is ranked as a missing one is. Saving it unchanged confirms it for the new wording, though not in the first second that it's open.
 - Changing a message's name, note, look or screens outdates nothing.
 - A tie in a ranking goes to what would complete more screens, then to the language's name, and then to the older message. The overview shows the first eight that hold back a screen.
-- A translation is saved just as it was typed, with any spaces at its ends. It can't be blank, or over 2,000 characters.
+- Every CRLF or CR in an original or a translation is saved as LF, and counts as one character. What an older release saved is read that way too, so previews and downloads have only LF in their wording.
+- A translation is otherwise saved just as it was typed, with any spaces at its ends. It can't be blank, or over 2,000 characters.
 - A translation has to have the same placeholders as its original, such as `{name}`, in any order. That includes those inside a plural, and `{{name}}` isn't `{name}`. A name has letters of any script, digits, and `_ . - $`.
 - The workbench and uploads check only names in braces. A translation can drop `%s` or `{0:N2}`, or change a plural's own words, such as `plural` and `other`, and still count.
 - A message is on a screen at most once. A screen with no messages is left out of every count.
@@ -54,7 +55,7 @@ None.
 ### Spreadsheets
 - "To do" has what a language lacks, in the queue's order, and "Everything" then adds what's done, by name. The file is UTF-8 CSV with a byte order mark. Its columns are `name`, `original`, the tag (the current translation, or else empty), `saved` (the translation that the desk holds, even if it's outdated), `note` and `screens`.
 - A download puts a `'` before what a spreadsheet would run as a formula or change as a number, such as `=1+1` or `007`, and before a formula's sign after a separator or a line break inside a cell. An upload takes a `'` off in just those places, whoever typed it, so a translation that really is `'=x` is written `''=x`.
-- An upload needs `name`, `original` and the tag's column, spelled just so, in any order. A missing `saved` counts as empty. Other columns are ignored, as are rows with nothing but spaces. It may have commas or semicolons, either line ending, and a byte order mark or none.
+- An upload needs `name`, `original` and the tag's column, spelled just so, in any order. A missing `saved` counts as empty. Other columns are ignored, as are rows with nothing but spaces. It may have commas or semicolons, CRLF, CR or LF for any line break, and a byte order mark or none.
 - A whole file is refused if it isn't UTF-8, isn't well-formed CSV, lacks a needed column, repeats one of those four columns, has a name twice, or is over 20 MB. A row with more or fewer cells than the header isn't well formed. Rows are numbered as a spreadsheet shows them, empty ones included.
 - Each row gets the first of these that fits: blank (its translation is), unknown (no message has its name), rewritten (its original isn't exactly today's), unchanged (the desk has that translation, and it's current), conflict (its `saved` isn't what the desk holds), invalid (the workbench would refuse it), and ready. Only a ready row is saved, and one that repeats an outdated translation confirms it.
 - If a row has stopped being ready by the time of the save, nothing is saved, and the file is reviewed afresh. That review can't be saved in its first second.

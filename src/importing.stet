@@ -2,6 +2,7 @@
 import calls
 import json
 import server/backend { Staff, Tx }
+import ../share/line_breaks { with_lf }
 import ./messages { Details }
 import ./screens
 import ./state { MessageName, ScreenName, State, Wording }
@@ -43,7 +44,7 @@ fn checked(name: Str, original: Str) -> Details {
   Details {
     name: MessageName.of(name)
       else fail calls.invalid("“{name}” isn't a name such as checkout.pay."),
-    original: Wording.of(original)
+    original: Wording.of(with_lf(original))
       else fail calls.invalid("{name} needs wording of up to 2,000 characters."),
   }
 }

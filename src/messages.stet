@@ -2,16 +2,22 @@
 import calls { Edit, Seen }
 import fields
 import server/backend { Staff, Tx, User }
+import ../share/line_breaks { with_lf }
 import ./access
 import ./coverage { Status }
 import ./languages { Named }
 import ./screens
-import ./state { Kind, Message, MessageName, Note, ScreenName, State, Wording }
+import ./state { Kind, Message, MessageName, Note, ScreenName, State }
+
+// A Wording, with line breaks of any kind.
+pub type Entered = Text
+  where not it.is_blank() and with_lf(it).char_count() <= 2_000,
+    "Enter wording of up to 2,000 characters."
 
 // What a developer enters about a message.
 pub data Details {
   name: MessageName,
-  original: Wording,
+  original: Entered,
   kind: Kind = :text,
   note: Note = "",
   screens: List<ScreenName> = [],
@@ -66,7 +72,7 @@ export mutation update(
   change: Edit<Details>,
 ) -> Details {
   claim if succeeds {
-    db.messages.row(id)?.original == change.over(details_of(old db, id)).original
+    db.messages.row(id)?.original == with_lf(change.over(details_of(old db, id)).original)
   }
 
   // A rewrite can't carry a translation over to the new wording, even if its translator makes it.
@@ -127,6 +133,6 @@ fn save(edit db: State, edit tx: Tx, id: Str, details: Details) {
     fail calls.invalid("There's already a message called {name}.", field: "name")
   }
 
-  db.messages.put(id, Message { name, original, kind, note })
+  db.messages.put(id, Message { name, original: with_lf(original), kind, note })
   screens.set_showing(edit db, edit tx, id, details.screens)
 }

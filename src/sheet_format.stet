@@ -2,6 +2,7 @@
 import calls { CallError }
 import csv { ColumnFormat }
 import unicode
+import ../share/line_breaks { with_lf }
 
 // One message in a download. `translation` is the cell to fill in, and `saved` is what the desk
 // holds, even if that's outdated.
@@ -27,9 +28,10 @@ pub fn write(tag: Str, lines: [Line]) -> Text {
 // One row of an upload. `number` is the one that a spreadsheet shows beside it.
 pub data Row { number: Int, name: Text, original: Text, translation: Text, saved: Text }
 
-// Refuses the whole file, or gives each row that isn't empty, without the marks that `write` adds.
+// Refuses the whole file, or gives each row that isn't empty, without the marks that `write` adds,
+// and with LF for every line break.
 pub fn read(tag: Str, file: [u8]) -> List<Row> {
-  text = file.utf8() else fail not_utf8(file)
+  text = with_lf(file.utf8() else fail not_utf8(file))
   var reader = csv.reader(text, separator_of(tag, text))
   header = next_cells(edit reader) else fail calls.invalid("The file is empty.")
   columns = find_columns(tag, header, reader.row_number)
@@ -88,7 +90,7 @@ pub spec fn names_differ(rows: [Row]) -> Bool {
 fn not_utf8(file: [u8]) -> CallError {
   bad_at = file.find_invalid_utf8() else panic("the file isn't UTF-8")
   var number = 1, is_quoted = false
-  for byte in file[..bad_at] {
+  for byte in with_lf(file[..bad_at].utf8_lossy()).bytes {
     if byte == '"' { is_quoted = not is_quoted }
     if byte == '\n' and not is_quoted { number += 1 }
   }

@@ -3,7 +3,7 @@ fn refusal(file: [u8]) -> Text {
   "accepted"
 }
 
-test "a file may have either separator, either line ending, and a byte order mark or none" {
+test "a file may have either separator, any line ending, and a byte order mark or none" {
   lines = [
     `"fr"|extra|original|extra|name`,
     `"a,b;c"|x| Pay |y|pay`,
@@ -12,7 +12,8 @@ test "a file may have either separator, either line ending, and a byte order mar
     " | ",
     "||Hi||hello",
   ]
-  file = Text(each("", "\u{feff}")) + lines.join(each("\n", "\r\n")).replace("|", each(",", ";"))
+  file =
+    Text(each("", "\u{feff}")) + lines.join(each("\n", "\r\n", "\r")).replace("|", each(",", ";"))
   expect read("fr", file + each("", "\n")) == [
     Row { number: 2, name: "pay", original: " Pay ", translation: "a,b;c", saved: "" },
     Row { number: 6, name: "hello", original: "Hi", translation: "", saved: "" },
@@ -61,6 +62,7 @@ test "a file that isn't UTF-8 is refused at its first bad row" {
   accent: [u8] = [0xe9]
   expect refusal(concat([three_rows, each("", "a,A,", "a,A,\"b\n"), accent, "\nb,B,", accent]))
     == "Row 4 {advice}"
+  expect refusal(concat([three_rows.replace("\n", "\r"), accent])) == "Row 4 {advice}"
   expect refusal([0xff, 0xfe, 'n', 0]) == "Row 1 {advice}"
 }
 
@@ -97,7 +99,7 @@ table Part        | text: Str {
 
 fn wording(parts: [Part]) -> Text { parts.map(part => Text(part.text)).join("") }
 
-test "no cell begins a formula, and each comes back exactly" (
+test "no cell begins a formula, and each comes back exactly, with LF for its line breaks" (
   drawn: List<(List<Part>, List<Part>)>,
 ) {
   var lines = List<Line>(), rows = List<Row>()
@@ -105,7 +107,13 @@ test "no cell begins a formula, and each comes back exactly" (
     (name, original, translation) = ("-{i}", wording(first), wording(second))
     saved = translation + original
     lines.push(Line { name, original, translation, saved, note: original, screens: [translation] })
-    rows.push(Row { number: i + 2, name, original, translation, saved })
+    rows.push(Row {
+      number: i + 2,
+      name,
+      original: with_lf(original),
+      translation: with_lf(translation),
+      saved: with_lf(saved),
+    })
   }
 
   file = write("fr", lines)

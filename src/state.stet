@@ -4,6 +4,7 @@ import unicode
 import server/members
 import server/saved_state
 import server/store
+import ../share/line_breaks { with_lf }
 import ./fallbacks { Languages }
 import ./roles { Role }
 
@@ -17,8 +18,11 @@ pub type MessageName = Text
       and it.bytes.all(c => c is 'a'..='z' | 'A'..='Z' | '0'..='9' | '.' | '_' | '-'),
     "Enter a name such as checkout.pay, of up to 120 letters, digits, dots, dashes and underscores."
 
+// It has no CR, so wordings that differ only in their kind of line break are equal. Pass whatever
+// comes in through `with_lf`.
 pub type Wording = Text
-  where not it.is_blank() and it.char_count() <= 2_000, "Enter wording of up to 2,000 characters."
+  where not it.is_blank() and it.char_count() <= 2_000 and not it.has('\r'),
+    "Enter wording of up to 2,000 characters."
 
 pub type Note = Text where it.char_count() <= 500, "Keep the note to 500 characters."
 
@@ -26,6 +30,13 @@ pub type Note = Text where it.char_count() <= 500, "Keep the note to 500 charact
 pub type Kind = heading | text | field | button | link
 
 pub data Message { name: MessageName, original: Wording, kind: Kind = :text, note: Note = "" }
+
+pub Message is store.Row {
+  version = 2
+  fn upgrade(take old: MessageV1) -> Message {
+    Message { name: old.name, original: upgraded(old.original), kind: old.kind, note: old.note }
+  }
+}
 
 pub data MessageIndexes { name: store.Index<Text> }
 
@@ -54,6 +65,18 @@ pub ScreenIndexes is store.Indexes<Text, Screen> {
 // `source` is the original as the translator saw it. The translation counts only while the message
 // still reads that way, so a rewrite has nothing to mark, and can't forget to.
 pub data Translation { text: Wording, source: Text, author_id: Text, saved_at: Moment }
+
+pub Translation is store.Row {
+  version = 2
+  fn upgrade(take old: TranslationV1) -> Translation {
+    Translation {
+      text: upgraded(old.text),
+      source: with_lf(old.source),
+      author_id: old.author_id,
+      saved_at: old.saved_at,
+    }
+  }
+}
 
 pub data TranslationIndexes { message: store.Index<Text> }
 
@@ -210,4 +233,20 @@ pub State is saved_state.Stored {
     checks.guard_rule("a removed language has no translations", leaves_no_translations)
     proved require if before.is_valid() and checks.have_passed() { after.is_valid() }
   }
+}
+
+// ## As older releases saved them, with line breaks of any kind
+
+type WordingV1 = Text where not it.is_blank() and it.char_count() <= 2_000
+
+data MessageV1 { name: MessageName, original: WordingV1, kind: Kind = :text, note: Note = "" }
+data TranslationV1 { text: WordingV1, source: Text, author_id: Text, saved_at: Moment }
+
+pub MessageV1 is store.Row
+pub TranslationV1 is store.Row
+
+fn upgraded(old_wording: WordingV1) -> Wording {
+  claim never panics
+
+  with_lf(old_wording)
 }

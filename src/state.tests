@@ -101,3 +101,25 @@ test "a translation's language exists" {
   expect is_allowed("dev", :developer, db => db.languages.remove("de"))
   expect not is_allowed("dev", :developer, db => db.languages.remove("fr"))
 }
+
+test "what an older release saved is read with LF, and a translation that counted still does" {
+  (original, source) = (each("a\r\nb", "a\rb", "a\nb"), each("a\r\nb", "a\rb", "a\nb"))
+  message = MessageV1 {
+    name: "m",
+    original: WordingV1.of(original) else never,
+    kind: :link,
+    note: "Note",
+  }
+
+  saved = TranslationV1 {
+    text: "c\r\n\rd",
+    source,
+    author_id: "ann",
+    saved_at: Moment.epoch() + 1h,
+  }
+
+  expect Message.upgrade(message)
+    == Message { name: "m", original: "a\nb", kind: :link, note: "Note" }
+  expect Translation.upgrade(saved)
+    == Translation { ..translation("c\n\nd", "a\nb", "ann"), saved_at: saved.saved_at }
+}

@@ -2,6 +2,7 @@
 import calls { Edit, Seen }
 import unicode
 import server/backend { Tx, User }
+import ../share/line_breaks { with_lf }
 import ../share/placeholders
 import ./access
 import ./account
@@ -42,11 +43,14 @@ export mutation save(
   claim succeeds == is_good_save(old db, old tx.user_id, tag, message_id, source, change)
 
   // What was typed is saved, and is tied to the wording that the translator saw.
-  claim if succeeds { result == change.over(saved_text(old db, tag, message_id)) }
+  claim if succeeds {
+    result == with_lf(change.over(saved_text(old db, tag, message_id)))
+  }
+
   claim if succeeds {
     db.translations.row((tag, message_id)) is some(saved)
       and saved.text == result
-      and saved.source == source
+      and saved.source == with_lf(source)
   }
 
   // It counts at once, and nobody's other work is touched.
@@ -54,19 +58,20 @@ export mutation save(
   claim changes_only_translation(old db, db, tag, message_id)
 
   // A save from before a rewrite is refused, so it can't replace a newer translation either.
-  claim if (old db).messages.row(message_id)?.original != source { fails }
+  claim if (old db).messages.row(message_id)?.original != with_lf(source) { fails }
 
   access.check_translates(db, tx.user_id, tag)
-  if access.message(db, message_id).original != source {
+  original = access.message(db, message_id).original
+  if original != with_lf(source) {
     fail calls.invalid(
       "The original was rewritten, so this wasn't saved. Read the new wording first."
     )
   }
 
-  text = checked(change.over(saved_text(db, tag, message_id)), source)
+  text = checked(with_lf(change.over(saved_text(db, tag, message_id))), original)
   db.translations.put((tag, message_id), Translation {
     text,
-    source,
+    source: original,
     author_id: tx.user_id,
     saved_at: tx.now,
   })
@@ -118,11 +123,11 @@ spec fn is_good_save(
 ) -> Bool {
   db.languages.has(tag)
     and db.translates(user_id, tag)
-    and db.messages.row(message_id)?.original == source
+    and db.messages.row(message_id)?.original == with_lf(source)
     and change.over(saved_text(db, tag, message_id)) returns typed
-    and Wording.of(typed) is not none
-    and not unicode.trim(typed).is_empty()
-    and placeholders.mismatch(source, typed) is none
+    and Wording.of(with_lf(typed)) is not none
+    and not unicode.trim(with_lf(typed)).is_empty()
+    and placeholders.mismatch(with_lf(source), with_lf(typed)) is none
 }
 
 spec fn changes_only_translation(was: State, db: State, tag: Text, message_id: Text) -> Bool {

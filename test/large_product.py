@@ -85,7 +85,7 @@ class Model:
         self.save_counts = Counter()  # by (tag, name), and never reset
 
     def save(self, tag, name, text, source):
-        self.translations[tag, name] = (text, source)
+        self.translations[tag, name] = (with_lf(text), with_lf(source))
         self.save_counts[tag, name] += 1
 
     def chain(self, tag):
@@ -125,6 +125,7 @@ class Model:
 
     def verdict(self, tag, row):
         """No original here has a placeholder, so any brace is an invented one."""
+        row = {column: with_lf(cell) for column, cell in row.items()}
         name, text = row["name"], row[tag]
         if not text.strip():
             return "blank"
@@ -147,6 +148,10 @@ class Model:
                 is_valid = is_valid and formats(after) == formats(text)
                 outcome = "ready" if is_valid and self.status(tag, name) == "current" else "skipped"
                 yield name, text, after if len(after.encode()) <= 8000 else None, outcome
+
+
+def with_lf(text):
+    return re.sub(r"\r\n?", "\n", text)
 
 
 def formats(text):
@@ -227,7 +232,8 @@ def check_review(model, tag, rows):
                            lineterminator=pick(["\n", "\r\n"]))
     sheet.writeheader()
     sheet.writerows(rows)
-    review = call("sheet_uploads/review", file=file.getvalue(), tag=tag)
+    converted = with_lf(file.getvalue()).replace("\n", pick(["\n", "\r\n", "\r"]))
+    review = call("sheet_uploads/review", file=pick([file.getvalue(), converted]), tag=tag)
 
     verdicts = [model.verdict(tag, row) for row in rows]
     served = [(it["row"]["number"], case_of(it["verdict"])) for it in review["rows"]]
@@ -408,8 +414,8 @@ class Desk:
         """There are few wordings, so some rewrites undo others. A late save follows each one."""
         name = self.pick_message()
         before = self.model.originals[name]
-        after = pick({f"en {name}", f"En {name}", f"en {name} "} - {before})
-        self.update_message(name, original=after)
+        after = pick({f"en {name}", f"En {name}", f"en {name} ", f"en\n{name}"} - {before})
+        self.update_message(name, original=after.replace("\n", pick(["\n", "\r\n", "\r"])))
         self.model.originals[name] = after
         for tag in self.model.fallbacks:
             happenings[f"{self.model.status(tag, name)} after a rewrite"] += 1

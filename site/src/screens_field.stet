@@ -33,7 +33,7 @@ pub view ScreensField(edit names: Draft<List<ScreenName>>) {
     }
   }
 
-  fn choose(entered: [ScreenName]) {
+  fn choose(take entered: List<ScreenName>) {
     all = Set.of(@chips + entered).into_list()
     if Set.of(all) != Set.of(@chosen) { @names.set(all) }
     stop_typing()
