@@ -1,12 +1,15 @@
+import calls { Edit }
 import test_tabs { css, role }
 import server/scenarios { becomes_true }
 import ./account { signed_in }
-import ./languages { redirecting }
+import ./languages { assign, redirecting }
 import ./main { play }
-import ./messages { rewrite }
+import ./messages { add_message, rewrite }
+import ./people { invited }
 import ./screens { screen_id }
 import ./shop { Shop }
 import ./sample
+import ./translations
 
 // Gives the language and the lines, as in "fr: Votre panier | Retour".
 pub fn shown(shop: Shop, screen: Str, tag: Text) -> Text {
@@ -105,6 +108,30 @@ test "a preview runs in the direction of the language that it's shown in"
     admin.send(Server.sample.load())
     tab = admin.open_tab("/screens?language=ar")
     expect tab.count(css(".phone[dir=rtl]")) == 1 and tab.count(css(".phone[dir=ltr]")) == 6
+  })
+}
+
+test "Dari and Egyptian Arabic run right to left, unless a script says otherwise"
+    with scenarios, test_tabs {
+  play(() => {
+    (admin, (ann, ann_id)) = (signed_in("admin"), invited("ann"))
+    original = `Hello {name}, welcome!`
+    (id, tab) = (add_message(admin, "hello", original, ["Home"]), ann.open_tab("/"))
+    for (tag, direction) in [("prs", "rtl"), ("arz", "rtl"), ("prs-Latn", "ltr")] {
+      admin.send(Server.languages.add(tag, tag, "en"))
+      assign(admin, tag, [ann_id])
+      tab.visit("/screens?language={tag}")
+      expect tab.attribute(css(".phone"), "dir") == "ltr"
+
+      _ = ann.send(
+        Server.translations.save(tag, id, original, Edit.of("", `سلام {name}، خوش آمدید!`))
+      )
+      tab.reload()
+      expect tab.attribute(css(".phone"), "dir") == direction
+      expect tab.attribute(css(".phone .words"), "dir") == direction
+      tab.visit("/translate/{tag}/{id}")
+      expect tab.attribute(css("textarea"), "dir") == direction
+    }
   })
 }
 
