@@ -35,6 +35,20 @@ test "a script decides the direction, or else the language does" {
   expect not is_right_to_left(each("en", "es-AR", "ug-Latn"))
 }
 
+test "each listed language runs as Persian does, with any script, region or variant" {
+  listed = """
+    acm aeb apc ar arb ars ary arz azb bal ckb dv fa glk he ks lrc mzn nqo pes pnb prs ps rhg sd skr
+    syr ug ur yi
+    """
+
+  for language in listed.replace("\n", " ").split(' ') {
+    for ending in ["", "-AF", "-001", "-variant"] {
+      expect is_right_to_left("{language}{ending}") and is_right_to_left("{language}-Arab{ending}")
+      expect not is_right_to_left("{language}-Latn{ending}")
+    }
+  }
+}
+
 test "a tag has one spelling" {
   expect is_well_formed(each("fr", "fil", "pt-BR", "es-419", "zh-Hant-TW", "ca-valencia"))
   expect not is_well_formed(each("", "f", "FR", "pt-br", "pt_BR", "pt-", "zh-hant", "fr ", "é"))
