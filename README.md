@@ -4,6 +4,10 @@ A translation desk that picks one complete language for each screen of a product
 
 Developers enter or import messages, name the screens that share them, and give each language a fallback. Translators work down a ranked queue, which shows where each message appears and what a rewrite has changed. Anyone on the team can preview the screens as a language's readers would get them, and download those as JSON. A language can also go out from its workbench as a CSV file, and its translators can upload that, review each row and save the ready ones at once. They can also find and replace a term throughout it, after reading a list of the changes. NOTES.md has the rules.
 
+Two limits are worth knowing before you start:
+- **The workbench and uploads check only names in braces,** such as `{name}`. They accept a translation that drops a `%s` or changes a plural's `other` or `#`. Only find and replace protects those, and it doesn't know other formats, such as `%.2f`.
+- **A language is laid out right to left** if its tag has the script `Adlm`, `Arab`, `Hebr`, `Nkoo`, `Rohg`, `Syrc` or `Thaa`. With no script, it is if it's `acm`, `aeb`, `apc`, `ar`, `arb`, `ars`, `ary`, `arz`, `azb`, `bal`, `ckb`, `dv`, `fa`, `glk`, `he`, `ks`, `lrc`, `mzn`, `nqo`, `pes`, `pnb`, `prs`, `ps`, `rhg`, `sd`, `skr`, `syr`, `ug`, `ur` or `yi`. Any other right-to-left language needs its script in its tag, as in `pa-Arab`.
+
 ## Starting it
     ADMIN_EMAIL=you@example.com ADMIN_PASSWORD=a-long-password stet run --watch
 

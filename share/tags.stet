@@ -26,8 +26,9 @@ pub fn is_right_to_left(tag: Str) -> Bool {
     return script is "Adlm" | "Arab" | "Hebr" | "Nkoo" | "Rohg" | "Syrc" | "Thaa"
   }
 
-  tag.cut('-').0 is "ar" | "ckb" | "dv" | "fa" | "he" | "ks" | "ps" | "sd" | "syr" | "ug" | "ur"
-    | "yi"
+  tag.cut('-').0 is "acm" | "aeb" | "apc" | "ar" | "arb" | "ars" | "ary" | "arz" | "azb" | "bal"
+    | "ckb" | "dv" | "fa" | "glk" | "he" | "ks" | "lrc" | "mzn" | "nqo" | "pes" | "pnb" | "prs"
+    | "ps" | "rhg" | "sd" | "skr" | "syr" | "ug" | "ur" | "yi"
 }
 
 test "a script decides the direction, or else the language does" {
