@@ -108,7 +108,7 @@ fn count_last_lacks(db: State, tag: Str, screens: [Screen]) -> Map<Text, Int> {
 
 // ## The rule, for claims
 
-spec fn is_ranking(db: State, tag: Str, wanted: [Wanted]) -> Bool {
+pub spec fn is_ranking(db: State, tag: Str, wanted: [Wanted]) -> Bool {
   // Nothing that's missing is left out, nothing else is listed, and nothing is listed twice.
   has_what_it_lacks = every id: Text {
     is_lacking(db, tag, id) == any it in wanted { it.gap.message_id == id }
