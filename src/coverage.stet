@@ -8,9 +8,11 @@ pub fn wording(db: State, tag: Str, message_id: Str) -> Text? {
   claim (result is not none) == is_covered(db, tag, message_id)
   claim if result is some(text) { says(db, tag, message_id, text) }
 
-  message = try db.messages.get(message_id)
-  if tag == db.languages.original { return message.original }
+  if tag == db.languages.original { return (try db.messages.get(message_id)).original }
+
+  // The translation comes first, so that a missing one doesn't cost a copy of the message.
   translation = try db.translations.get((tag, message_id))
+  message = try db.messages.get(message_id)
   if counts(translation, message) { translation.text } else { none }
 }
 
