@@ -110,7 +110,7 @@ pub fn fixed_parts(wording: Str, is_in_plural: Bool = false) -> List<Text> {
       found.push(format)
       at += format.size
     } else {
-      at += 1
+      at += max(1, rest.bytes.skip(0, percent_sign))
     }
   }
 
