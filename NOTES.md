@@ -1,7 +1,7 @@
 # Notes
 
 ## Open questions
-None.
+- **Should raising an unaccepted invitation's role count as sending it?** Here it doesn't, since an invitation belongs to whoever sent it last. So if one admin makes someone else's invitee an admin, and is then disabled, that link still works and makes an admin.
 
 ## Rules that must always hold
 1. A previewed screen never mixes languages.
@@ -32,7 +32,7 @@ None.
 ## Other rules
 - People join by invitation alone. Everyone who has joined reads all of the wording, and a server holds one product.
 - Disabling someone withdraws their unaccepted invitations, and demoting them withdraws those that they could no longer send, going by the role that each gives by then. Enabling or promoting them brings none back.
-- An invitation belongs to whoever sent it last, even if an admin then changes its role. One from before the desk recorded senders belongs to nobody until it's sent again.
+- An invitation belongs to whoever sent it last. One from before the desk recorded senders belongs to nobody until it's sent again.
 - A screen is held back in a language even if a close fallback covers it. A missing message counts each of its screens once, however many languages fall back on its language.
 - A save from before a rewrite is refused unless the rewrite has been undone, and what was typed stays. If a rewrite arrives while a message is open, its translator has to say that they've read it before they can type or save.
 - An outdated translation is kept, and is ranked as a missing one is. Saving it unchanged confirms it for the new wording, though not in the first second that it's open.
