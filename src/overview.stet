@@ -36,6 +36,7 @@ export query get(_: User, db: State) -> Overview {
   rows = screens.links(db).filter_map(link => screen_row(db, link.id, targets))
   var top = List<Wanted>(), progress = List<Progress>()
   for column, language in targets {
+    // `top` is the ranking of the languages so far.
     invariant are_holdups(db, top) and is_in_order(top) and top.size <= 8
     invariant every it in top {
       any done in 0..column { targets[done].tag == it.language.tag }
