@@ -1,7 +1,7 @@
 // Scenes get their users from `joined` and `signed_in`, and from people.tests.
 import test_tabs { BrowserTab, open_tab }
 import server/scenarios {
-  Checkpoint, Reply, TestClient, anonymous, as_user, becomes_true, checkpoint, last_as_reply,
+  Checkpoint, Reply, TestClient, anonymous, as_user, becomes_true, checkpoint, last_as_reply, wait,
 }
 import ./main { play }
 import ./people { invited }
@@ -62,6 +62,19 @@ test "nobody joins without the code that was mailed to their address" with scena
     refusal = if anyone_may_join { "That code is wrong" } else { "You need an invitation" }
     expect post_join("bo", code).contains(refusal)
     expect anonymous().send(Server.account.sign_in("bo@example.com", "a-password")) fails _
+  })
+}
+
+test "a visitor's request to join is refused, and makes no account and no mail" with scenarios {
+  play(() => {
+    since = checkpoint()
+    joining = Server.account.join("Bo", "bo@example.com", "a-password", each(none, some("a-code")))
+    expect anonymous().send(joining) fails e
+      and e.kind is :forbidden
+      and e.message == "You need an invitation to join."
+    expect anonymous().send(Server.account.sign_in("bo@example.com", "a-password")) fails _
+    wait(1m)
+    expect since.outgoing_calls("MAIL").is_empty()
   })
 }
 

@@ -3,8 +3,8 @@ import test_tabs { BrowserTab, css, role }
 import server/scenarios { becomes_true, wait }
 import ./languages { assign }
 import ./main { play }
-import ./messages { rewrite }
-import ./people { invited }
+import ./messages { add_message, rewrite }
+import ./people { id_of, invited }
 import ./shop { Shop }
 
 with scenarios
@@ -214,6 +214,31 @@ test "a translator starts from the fallback, and later finds and removes it" wit
     tab.click("Remove")
     tab.click("Remove it")
     expect shop.entry("fr-CA", "back").status is :missing and tab.value("In Canadian French") == ""
+  })
+}
+
+test "the start that's offered is the nearest current translation along the chain" with test_tabs {
+  play(() => {
+    shop = Shop.empty()
+    for (tag, name, fallback) in [
+      ("es", "Spanish", "en"),
+      ("pt", "Portuguese", "es"),
+      ("pt-BR", "Brazilian Portuguese", "pt"),
+    ] {
+      shop.admin.send(Server.languages.add(tag, name, fallback))
+      assign(shop.admin, tag, [id_of(shop.admin, "ann")])
+    }
+
+    pay = add_message(shop.admin, "pay", "Buy", [])
+    shop.translate("pt", "pay", "Comprar")
+    rewrite(shop.admin, pay, "Pay")
+    shop.translate("es", "pay", "Pagar")
+    tab = shop.ann.open_tab("/translate/pt-BR/{pay}")
+    expect tab.texts(css(".hint button, .hint .words")) == ["Start from Spanish", "Pagar"]
+
+    rewrite(shop.admin, pay, "Buy")
+    tab.reload()
+    expect tab.texts(css(".hint button, .hint .words")) == ["Start from Portuguese", "Comprar"]
   })
 }
 

@@ -98,6 +98,22 @@ test "an invitation goes with its sender even if it's disabled, or has been give
   })
 }
 
+test "raising an invitation's role doesn't count as sending it" {
+  play(() => {
+    admin = signed_in("admin")
+    ((dev, dev_id), (boss, boss_id)) = (invited("dev", :developer), invited("boss", :admin))
+    code = invite(dev, "t", :translator)
+    boss.send(Server.people.set_role(id_of(boss, "t"), :admin))
+    is_sender_disabled = each(false, true)
+    admin.send(Server.people.set_disabled(if is_sender_disabled { dev_id } else { boss_id }, true))
+    if is_sender_disabled {
+      expect not joins_by(code)
+    } else {
+      expect joins_by(code) and signed_in("t").send(Server.account.is_admin())
+    }
+  })
+}
+
 // ## Any order of events
 
 // Ann and Bo start as admins. Once a guest has joined, someone new takes their place.

@@ -1,6 +1,7 @@
 import test_tabs { css }
 import server/scenarios
 import ./account { joined, signed_in }
+import ./importing
 import ./main { play }
 import ./messages { rewrite }
 import ./shop { Shop }
@@ -47,6 +48,19 @@ test "the overview's figures match those worked out by hand" with scenarios, tes
 
 fn width(tab: test_tabs.BrowserTab, selector: Str) -> Text? {
   tab.attribute(css(selector), "style")
+}
+
+test "a tie goes to the language's name, and then to the older message" with scenarios {
+  play(() => {
+    admin = signed_in("admin")
+    for (tag, name) in [("fr", "French"), ("da", "Danish"), ("de", "German")] {
+      admin.send(Server.languages.add(tag, name, "en"))
+    }
+
+    _ = admin.send(Server.importing.add_all(`{"One": {"z": "Z", "b": "B", "a": "A"}}`))
+    expect admin.send(Server.overview.get()).top.map(it => "{it.name} {it.language.tag}")
+      == ["z da", "b da", "a da", "z fr", "b fr", "a fr", "z de", "b de"]
+  })
 }
 
 test "a message that's on no screen is missing, but holds nothing back" with scenarios, test_tabs {

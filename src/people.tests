@@ -65,6 +65,16 @@ test "an admin can disable another, even the first, but not themselves" with sce
   })
 }
 
+test "a developer can enable a translator whom an admin has disabled" with scenarios {
+  play(() => {
+    ((_, ann_id), (dev, _)) = (invited("ann"), invited("dev", :developer))
+    signed_in("admin").send(Server.people.set_disabled(ann_id, true))
+    expect anonymous().send(Server.account.sign_in("ann@example.com", "a-password")) fails _
+    dev.send(Server.people.set_disabled(ann_id, false))
+    expect signed_in("ann").send(Server.account.my_name()) == "ann"
+  })
+}
+
 test "a visitor is asked to sign in, and a translator is told that People isn't for them"
     with scenarios, test_tabs {
   play(() => {

@@ -147,6 +147,28 @@ test "a stale press brings a fresh list, which a double press can't save" with t
   })
 }
 
+test "every fresh list is held for a second, and not just the first" with test_tabs {
+  play(() => {
+    shop = Shop.empty()
+    _ = add_message(shop.admin, "send", "Send an email", [])
+    shop.translate("fr", "send", "Envoyer un e-mail")
+    tab = open_list(shop, "e-mail", "courriel")
+    expect tab.is_enabled("Change 1 translation")
+    for verb in ["Écrire", "Lire"] {
+      _ = shop.bo.send(shop.saving("fr", "send", "{verb} un e-mail"))
+      tab.click("Change 1 translation")
+      expect rows(tab) == ["send|{verb} un e-mail|{verb} un courriel|Ready"]
+      expect tab.has_text(css(":focus"), "Nothing was saved")
+      wait(500ms)
+      expect tab.is_disabled("Change 1 translation")
+      wait(1500ms)
+    }
+
+    tab.click("Change 1 translation")
+    expect shop.entry("fr", "send").saved?.text == "Lire un courriel"
+  })
+}
+
 test "a press changes only what was listed as ready, whatever happens meanwhile" with test_tabs {
   play(() => {
     shop = open_mailroom()

@@ -149,6 +149,27 @@ test "one whose placeholder would be altered is skipped, and says so" with scena
   })
 }
 
+test "%.2f and a # outside a plural are plain text, and only a replacement guards a format"
+    with scenarios {
+  play(() => {
+    shop = Shop.empty()
+    for (name, original, text) in [
+      ("rate", "Rate %.2f", "Taux %.2f"),
+      ("room", "Room #2", "Salle #2"),
+      ("sum", `Sum {0:N2}`, `Somme {0:N2}`),
+    ] {
+      _ = add_message(shop.admin, name, original, [])
+      shop.translate("fr", name, text)
+    }
+
+    expect shown(shop, "2", "3") == ["rate: Taux %.3f", "room: Salle #3", "sum {alters}"]
+    expect shown(shop, "#", "n°") == ["room: Salle n°2"]
+    expect shown(shop, "Salle", "Salle %s") == ["room {alters}"]
+    shop.translate("fr", "sum", "Somme")
+    expect shop.entry("fr", "sum").saved?.text == "Somme"
+  })
+}
+
 test "the other reasons for skipping come before an altered placeholder" with scenarios {
   play(() => {
     shop = open_bike_shop()

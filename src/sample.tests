@@ -1,7 +1,9 @@
 import server/scenarios
 import ../share/placeholders
 import ./account { signed_in }
+import ./languages
 import ./main { play }
+import ./people { invited }
 import ./previews
 
 test "the sample loads once, into an empty desk" with scenarios {
@@ -11,6 +13,18 @@ test "the sample loads once, into an empty desk" with scenarios {
     shown = admin.send(Server.previews.all("ca")).previews.map(it => it.language.tag)
     expect shown == ["es", "en", "es", "en", "ca", "es", "ca"]
     expect admin.send(Server.sample.load()) fails e and e.message.contains("empty desk")
+  })
+}
+
+test "the sample makes English the original, and gives its loader the other languages"
+    with scenarios {
+  play(() => {
+    (dev, _) = invited("dev", :developer)
+    dev.send(Server.languages.replace_original("sv", "Swedish"))
+    dev.send(Server.sample.load())
+    tags = dev.send(Server.languages.list()).map(it => it.tag)
+    expect tags[0] == "en" and tags.size > 1 and not tags.has("sv")
+    expect dev.send(Server.languages.mine()).map(it => it.tag) == tags[1..]
   })
 }
 

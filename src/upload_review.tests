@@ -5,10 +5,11 @@ import server/scenarios { becomes_true, wait }
 import ./boutique { open_boutique }
 import ./languages { assign }
 import ./main { play }
-import ./messages { rewrite }
+import ./messages { add_message, rewrite }
 import ./page { tabs_to }
 import ./sheet_downloads { download }
 import ./sheet_uploads { by_hand, filled_in, french, french_after, french_before }
+import ./shop { Shop }
 import ./translations
 
 with scenarios
@@ -77,6 +78,38 @@ test "a stale save brings a fresh review, which a double press can't save" with 
     tab.click("Save 2 translations")
     expect french(shop) == `Acheter by ann, Salut {name} by bo, Soldes by bo, Retour by ann`
   })
+}
+
+test "every fresh review is held for a second, and not just the first" with test_tabs {
+  play(() => {
+    shop = Shop.empty()
+    pay = add_message(shop.admin, "pay", "Pay", [])
+    send = add_message(shop.admin, "send", "Send", [])
+    tab = shop.bo.open_tab("/translate/fr")
+    choose(tab, "fr.csv", "name,original,fr\npay,Pay,Payer\nsend,Send,Envoyer")
+    expect tab.is_enabled("Save 2 translations")
+
+    rewrite(shop.admin, pay, "Pay now")
+    tab.click("Save 2 translations")
+    expect_held_review(tab, "send")
+
+    rewrite(shop.admin, pay, "Pay")
+    rewrite(shop.admin, send, "Send now")
+    tab.click("Save 1 translation")
+    expect_held_review(tab, "pay")
+
+    tab.click("Save 1 translation")
+    expect shop.entry("fr", "pay").saved?.text == "Payer" and shop.entry("fr", "send").saved is none
+  })
+}
+
+// This takes two seconds.
+fn expect_held_review(tab: BrowserTab, only_ready: Text) {
+  expect tab.texts(css("#ready code")) == [only_ready]
+  expect tab.has_text(css("p:focus"), "Nothing was saved")
+  wait(500ms)
+  expect tab.is_disabled("Save 1 translation")
+  wait(1500ms)
 }
 
 test "a translation that was removed since the download isn't put back" with test_tabs {
