@@ -51,7 +51,6 @@ pub fn add(edit router: backend.Router) {
   router.with(upload_options, group => sheet_uploads.add_routes(edit group))
   translations.add_routes(edit router)
   backend.add_sign_out(edit router, database)
-  router.background(() => account_mail.send_codes(database))
   router.background(() => account_mail.send_links(database))
 }
 
