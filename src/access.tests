@@ -2,17 +2,17 @@ import calls { Edit, Seen }
 import server/access_test { Customer }
 import server/scenarios { TestClient, anonymous }
 import server/two_worlds
-import ./account { joined, signed_in }
-import ./languages { assign }
-import ./main { play }
-import ./messages { add_message }
-import ./people { invited }
-import ./replacing { Terms }
-import ./screens { screen_id }
-import ./sheet_uploads { saving_ready, upload, uploading }
-import ./translations
-import ./sample
 import ./importing
+import ./languages
+import ./main { play }
+import ./people
+import ./replacing { Terms }
+import ./sample
+import ./screens
+import ./translations
+import ./helpers/accounts { invited, joined, signed_in }
+import ./helpers/product { add_message, assign, screen_id }
+import ./helpers/spreadsheets { saving_ready, upload, uploading }
 
 // The team shares one product, so this is a test of roles. It finds each export by itself, and
 // fails if someone can use one that's above their role.

@@ -1,8 +1,8 @@
 import server/scenarios
 import ./main { play }
-import ./messages { rewrite }
-import ./screens { screen_id }
-import ./shop { Shop }
+import ./screens
+import ./helpers/product { rewrite, screen_id }
+import ./helpers/shop { Shop }
 
 // Each is a name, the screens that it holds back, and those that it would complete.
 fn ranking(shop: Shop, tag: Str) -> List<Text> {

@@ -1,11 +1,11 @@
 // The translators' workbench, through the page.
 import test_tabs { BrowserTab, css, role }
 import server/scenarios { becomes_true, wait }
-import ./languages { assign }
+import ./languages
 import ./main { play }
-import ./messages { add_message, rewrite }
-import ./people { id_of, invited }
-import ./shop { Shop }
+import ./helpers/accounts { id_of, invited }
+import ./helpers/product { add_message, assign, rewrite }
+import ./helpers/shop { Shop }
 
 with scenarios
 

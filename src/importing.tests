@@ -1,8 +1,9 @@
 import test_tabs { css }
 import server/scenarios
 import ./main { play }
-import ./previews { shown }
-import ./shop { Shop }
+import ./messages
+import ./screens
+import ./helpers/shop { Shop }
 
 test "an import adds what's new, and shares what's there" with scenarios, test_tabs {
   play(() => {
@@ -19,8 +20,8 @@ test "an import adds what's new, and shares what's there" with scenarios, test_t
     )
     tab.click("Import them")
     expect tab.is_visible("Imported 1 new message.")
-    expect shown(shop, "Gifts", "en") == "en: Wrap it | Pay now"
-    expect shown(shop, "Basket", "en") == "en: Your basket | Go back | Wrap it"
+    expect shop.preview("Gifts", "en") == "en: Wrap it | Pay now"
+    expect shop.preview("Basket", "en") == "en: Your basket | Go back | Wrap it"
     expect shop.entry("fr", "pay").status is :current
   })
 }

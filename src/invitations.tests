@@ -2,12 +2,13 @@
 import calls { ExportCall }
 import tasks
 import server/scenarios { TestClient, anonymous, checkpoint, kill, start, wait }
-import ./account { mailed_code, signed_in }
-import ./languages { add_languages, assign, language }
+import ./account
 import ./main { play }
-import ./people { id_of, invited }
+import ./people
 import ./reset
 import ./roles { Role }
+import ./helpers/accounts { id_of, invited, mailed_code, signed_in }
+import ./helpers/product { add_languages, assign, language }
 
 with scenarios
 

@@ -2,32 +2,11 @@ import calls { ExportCall }
 import tasks
 import test_tabs { css, role }
 import server/scenarios { TestClient, kill, start }
-import ./account { signed_in }
 import ./main { play }
-import ./people { invited }
-import ./shop { Shop }
-
-// Canadian French falls back on French. French and German fall back on English.
-pub fn add_languages(developer: TestClient) {
-  developer.send(Server.languages.add("fr", "French", "en"))
-  developer.send(Server.languages.add("fr-CA", "Canadian French", "fr"))
-  developer.send(Server.languages.add("de", "German", "en"))
-}
-
-pub fn language(client: TestClient, tag: Str) -> Language {
-  copy (client.send(Server.languages.list()).first_where(it => it.tag == tag) else never)
-}
-
-pub fn redirecting(developer: TestClient, tag: Str, fallback: Text?) -> ExportCall<Settings> {
-  seen = language(developer, tag).settings
-  Server.languages.update(tag, Edit.of(seen, Settings { ..seen, fallback }))
-}
-
-pub fn assign(developer: TestClient, tag: Str, translator_ids: List<Text>) {
-  seen = language(developer, tag).settings
-  change = Edit.of(seen, Settings { ..seen, translator_ids })
-  _ = developer.send(Server.languages.update(tag, change))
-}
+import ./people
+import ./helpers/accounts { invited, signed_in }
+import ./helpers/product { add_languages, assign, language, redirecting }
+import ./helpers/shop { Shop }
 
 fn chain(client: TestClient, tag: Str) -> List<Text> {
   language(client, tag).chain.map(it => it.tag)

@@ -4,12 +4,11 @@ import test_tabs { css }
 import server/scenarios
 import ./importing
 import ./main { play }
-import ./messages { rewrite }
-import ./sheet_downloads { download }
-import ./sheet_uploads { saving_ready, upload }
-import ./shop { Shop }
-import ./verdicts { Verdict }
 import ./translations
+import ./verdicts { Verdict }
+import ./helpers/product { rewrite }
+import ./helpers/shop { Shop }
+import ./helpers/spreadsheets { download, saving_ready, upload }
 
 // Returns how many messages were new.
 fn import_one(shop: Shop, name: Str, original: Text) -> Int {

@@ -1,6 +1,10 @@
-// Scenes run the real main on a simulated network, disk and clock. items.tests has examples.
+// Scenes run the real main on a simulated network, disk and clock. What else they share is in
+// helpers/.
+//
+// In a scene, `Server.FILE.NAME(…)` makes the call that the page would. A client's `send` sends it
+// and returns the result, or fails as it would on the page. `post_call` returns the whole reply.
 import server/scenarios
-import ./account { joined, signed_in }  // so that stet eval has them
+import ./helpers/accounts { joined, signed_in }  // so that stet eval has them
 
 // Starts the server and runs a scene. Put any settings that the server needs here, as in "LIMIT=5".
 pub fn play(scene: fn()) {

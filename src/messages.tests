@@ -1,19 +1,10 @@
 import test_tabs { css, in_row }
 import server/scenarios { TestClient, kill, start, wait }
-import ./account { signed_in }
 import ./main { play }
-import ./previews { shown }
-import ./screens { screen_id }
-import ./shop { Shop }
-
-pub fn add_message(developer: TestClient, name: Str, original: Str, on: List<ScreenName>) -> Text {
-  developer.send(Server.messages.add(Details { name, original, screens: on }))
-}
-
-pub fn rewrite(developer: TestClient, id: Str, original: Str) {
-  seen = developer.send(Server.messages.get(id))
-  _ = developer.send(Server.messages.update(id, Edit.of(seen, Details { ..seen, original })))
-}
+import ./screens
+import ./helpers/accounts { signed_in }
+import ./helpers/product { add_message, rewrite, screen_id }
+import ./helpers/shop { Shop }
 
 test "an edit from an old screen doesn't undo another developer's rewrite" with scenarios {
   play(() => {
@@ -78,8 +69,8 @@ test "a developer enters a message once, whatever the network does" with scenari
     tab.set_network(each(:lost_request(1), :lost_reply(1)))
     tab.click("Add")
     wait(45s)
-    expect shown(shop, "Basket", "fr") == "en: Your basket | Go back | Wrap it"
-    expect shown(shop, "Gifts", "fr") == "en: Wrap it"
+    expect shop.preview("Basket", "fr") == "en: Your basket | Go back | Wrap it"
+    expect shop.preview("Gifts", "fr") == "en: Wrap it"
     expect tab.count(css("dialog")) == 0
   })
 }
@@ -98,8 +89,8 @@ test "a screen's name is one name, whatever its punctuation" with scenarios, tes
     tab.type(screens_field, "Checkout, step 2")
     tab.press("enter")
     tab.click("Add")
-    expect shown(shop, "Checkout", "fr") == "fr: Payer"
-    expect shown(shop, "Checkout, step 2", "fr") == "en: Pay | Card"
+    expect shop.preview("Checkout", "fr") == "fr: Payer"
+    expect shop.preview("Checkout, step 2", "fr") == "en: Pay | Card"
 
     tab.visit("/messages/{shop.id("card")}")
     tab.type(screens_field, "Sign in; code")
@@ -220,7 +211,7 @@ test "deleting messages takes their translations, but none that the developer wa
     tab.click("Delete selected")
     expect tab.is_visible("2 translations will go too. This can't be undone.")
     tab.click("Delete")
-    expect tab.count(css("tbody tr")) == 4 and shown(shop, "Checkout", "fr") == "fr: Retour"
+    expect tab.count(css("tbody tr")) == 4 and shop.preview("Checkout", "fr") == "fr: Retour"
     expect shop.bo.send(late) fails e and e.message == "That message has been deleted."
   })
 }

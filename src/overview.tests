@@ -1,10 +1,13 @@
 import test_tabs { css }
 import server/scenarios
-import ./account { joined, signed_in }
+import ./backlog
 import ./importing
+import ./languages
 import ./main { play }
-import ./messages { rewrite }
-import ./shop { Shop }
+import ./screens
+import ./helpers/accounts { joined, signed_in }
+import ./helpers/product { rewrite }
+import ./helpers/shop { Shop }
 
 test "the overview's figures match those worked out by hand" with scenarios, test_tabs {
   play(() => {

@@ -1,10 +1,11 @@
 // Getting around the page, whichever screen is open.
 import test_tabs { BrowserTab, css }
 import server/scenarios
-import ./account { signed_in }
 import ./main { play }
-import ./screens { screen_id }
-import ./shop { Shop }
+import ./helpers/accounts { signed_in }
+import ./helpers/keyboard { tabs_to }
+import ./helpers/product { screen_id }
+import ./helpers/shop { Shop }
 
 with scenarios
 
@@ -69,18 +70,4 @@ test "the keyboard reaches the button that sends each form" with test_tabs {
 
     expect tabs_to(shop.ann.open_tab("/translate/fr/{pay}"), "Save")
   })
-}
-
-// A field for code keeps Tab until Escape is pressed.
-pub fn tabs_to(tab: BrowserTab, button: Str) -> Bool {
-  for _ in 0..30 {
-    if tab.count(css("button:focus", text: button)) == 1 { return true }
-    was_in_textarea = tab.count(css("textarea:focus")) == 1
-    tab.press("tab")
-    if was_in_textarea and tab.count(css("textarea:focus")) == 1 {
-      for key in ["escape", "tab"] { tab.press(key) }
-    }
-  }
-
-  false
 }

@@ -1,32 +1,25 @@
 import calls { Edit }
 import test_tabs { css, role }
 import server/scenarios { becomes_true }
-import ./account { signed_in }
-import ./languages { assign, redirecting }
+import ./languages
 import ./main { play }
-import ./messages { add_message, rewrite }
-import ./people { invited }
-import ./screens { screen_id }
-import ./shop { Shop }
 import ./sample
+import ./screens
 import ./translations
-
-// Gives the language and the lines, as in "fr: Votre panier | Retour".
-pub fn shown(shop: Shop, screen: Str, tag: Text) -> Text {
-  it = shop.ann.send(Server.previews.one(screen_id(shop.ann, screen), tag)).preview
-  "{it.language.tag}: {it.lines.map(line => line.text).join(" | ")}"
-}
+import ./helpers/accounts { invited, signed_in }
+import ./helpers/product { add_message, assign, redirecting, rewrite, screen_id }
+import ./helpers/shop { Shop }
 
 test "a screen falls back as a whole, to the first language that covers it" with scenarios {
   play(() => {
     shop = Shop()
-    expect shown(shop, "Basket", "fr-CA") == "fr: Votre panier | Retour"
-    expect shown(shop, "Checkout", "fr-CA") == `en: Total: {amount} | Pay now | Go back`
-    expect shown(shop, "Basket", "de") == "en: Your basket | Go back"
+    expect shop.preview("Basket", "fr-CA") == "fr: Votre panier | Retour"
+    expect shop.preview("Checkout", "fr-CA") == `en: Total: {amount} | Pay now | Go back`
+    expect shop.preview("Basket", "de") == "en: Your basket | Go back"
     shop.translate("fr-CA", "back", "Reviens")
-    expect shown(shop, "Basket", "fr-CA") == "fr-CA: Ton panier | Reviens"
+    expect shop.preview("Basket", "fr-CA") == "fr-CA: Ton panier | Reviens"
     _ = shop.admin.send(redirecting(shop.admin, "de", "fr"))
-    expect shown(shop, "Basket", "de") == "fr: Votre panier | Retour"
+    expect shop.preview("Basket", "de") == "fr: Votre panier | Retour"
   })
 }
 
@@ -34,7 +27,7 @@ test "two languages that cover a screen only between them aren't used" with scen
   play(() => {
     shop = Shop()
     shop.translate("fr-CA", "total", `Total : {amount}`)
-    expect shown(shop, "Checkout", "fr-CA") == `en: Total: {amount} | Pay now | Go back`
+    expect shop.preview("Checkout", "fr-CA") == `en: Total: {amount} | Pay now | Go back`
   })
 }
 
@@ -42,7 +35,7 @@ test "a rewrite sends a screen back along the chain" with scenarios {
   play(() => {
     shop = Shop()
     rewrite(shop.admin, shop.id("back"), "Keep shopping")
-    expect shown(shop, "Basket", "fr-CA") == "en: Your basket | Keep shopping"
+    expect shop.preview("Basket", "fr-CA") == "en: Your basket | Keep shopping"
   })
 }
 
@@ -56,18 +49,18 @@ test "a move keeps what someone else has added, and needs both of its messages" 
     }
 
     shop.admin.send(moving)
-    expect shown(shop, "Basket", "fr") == "fr: Retour | Votre panier | Payer"
+    expect shop.preview("Basket", "fr") == "fr: Retour | Votre panier | Payer"
 
     shop.admin.send(Server.screens.take_off(basket, shop.id("basket")))
     expect shop.admin.send(moving) fails e and e.message.contains("nothing moved")
-    expect shown(shop, "Basket", "fr") == "fr: Retour | Payer"
+    expect shop.preview("Basket", "fr") == "fr: Retour | Payer"
   })
 }
 
 test "there's no preview for a language that isn't there" with scenarios {
   play(() => {
     shop = Shop()
-    expect shown(shop, "Basket", "xx") fails e and e.kind is :not_found
+    expect shop.preview("Basket", "xx") fails e and e.kind is :not_found
     expect shop.ann.send(Server.previews.all("xx")) fails e and e.kind is :not_found
   })
 }

@@ -1,13 +1,12 @@
 // Finding and replacing through the page.
 import test_tabs { BrowserTab, css, role }
 import server/scenarios { becomes_true, wait }
-import ./languages { assign }
-import ./mailroom { french, french_before, open_mailroom }
 import ./main { play }
-import ./messages { add_message, rewrite }
-import ./page { tabs_to }
 import ./replacing { french_after }
-import ./shop { Shop }
+import ./helpers/keyboard { tabs_to }
+import ./helpers/product { add_message, assign, rewrite }
+import ./helpers/replacement_shop { french, french_before, open_replacement_shop }
+import ./helpers/shop { Shop }
 
 with scenarios
 
@@ -31,7 +30,7 @@ fn rows(tab: BrowserTab) -> List<Text> {
 
 test "a list shows each change, and one press saves them" with test_tabs {
   play(() => {
-    shop = open_mailroom()
+    shop = open_replacement_shop()
     tab = open_list(shop, "e-mail", "courriel")
     expect rows(tab) == [
       "limit|Un e-mail par jour, pas un e-mail de plus|Un courriel par jour, pas un courriel de plus|Ready",
@@ -49,7 +48,7 @@ test "a list shows each change, and one press saves them" with test_tabs {
 
 test "on a phone, a list explains what's skipped, and a keyboard saves the rest" with test_tabs {
   play(() => {
-    shop = open_mailroom()
+    shop = open_replacement_shop()
     tab = shop.ann.open_tab("/translate/fr")
     tab.resize(360, 800)
     expect not tab.overflows_horizontally(css("html"))
@@ -71,7 +70,7 @@ test "on a phone, a list explains what's skipped, and a keyboard saves the rest"
 
 test "the page says when there's nothing to save, and keeps a term's spaces" with test_tabs {
   play(() => {
-    shop = open_mailroom()
+    shop = open_replacement_shop()
     tab = open_list(shop, "Retour", "")
     expect tab.is_visible("There's nothing to save. 1 is skipped.")
     expect rows(tab) == ["back|Retour||Skipped Enter a translation of up to 2,000 characters."]
@@ -99,7 +98,7 @@ test "a press saves every page of the list, even while it shows only what's skip
     with test_tabs {
   set_time_limit(120s)
   play(() => {
-    shop = open_mailroom()
+    shop = open_replacement_shop()
     for number in 10..35 {
       _ = add_message(shop.admin, "more{number}", "More", [])
       shop.translate("fr", "more{number}", "Plus de mails")
@@ -120,7 +119,7 @@ test "a press saves every page of the list, even while it shows only what's skip
 test "a double press or a lost reply replaces once" with test_tabs {
   set_time_limit(120s)
   play(() => {
-    shop = open_mailroom()
+    shop = open_replacement_shop()
     tab = open_list(shop, "e-mail", "e-mail pro")
     tab.set_network(each(:ok, :lost_reply(1), :late_reply(5s), :repeat(5s)))
     tab.double_click("Change 3 translations")
@@ -132,7 +131,7 @@ test "a double press or a lost reply replaces once" with test_tabs {
 
 test "a stale press brings a fresh list, which a double press can't save" with test_tabs {
   play(() => {
-    shop = open_mailroom()
+    shop = open_replacement_shop()
     tab = open_list(shop, "e-mail", "courriel")
     _ = shop.bo.send(shop.saving("fr", "send", "Écrire un e-mail"))
     wait(5s)
@@ -171,7 +170,7 @@ test "every fresh list is held for a second, and not just the first" with test_t
 
 test "a press changes only what was listed as ready, whatever happens meanwhile" with test_tabs {
   play(() => {
-    shop = open_mailroom()
+    shop = open_replacement_shop()
     rewrite(shop.admin, shop.id("send"), "Write an email")
     tab = open_list(shop, "e-mail", "courriel")
     expect rows(tab)[1].contains("|Skipped The original has been rewritten.")
@@ -186,7 +185,7 @@ test "a press changes only what was listed as ready, whatever happens meanwhile"
 
 test "typing drops the list, and cancelling saves nothing" with test_tabs {
   play(() => {
-    shop = open_mailroom()
+    shop = open_replacement_shop()
     tab = open_list(shop, "e-mail", "couriel")
     tab.type("Replace with", "courriel")
     expect rows(tab) == [] and not tab.is_visible("Change 3 translations")
@@ -198,7 +197,7 @@ test "typing drops the list, and cancelling saves nothing" with test_tabs {
 
 test "only today's translators of a language are offered it, or can press" with test_tabs {
   play(() => {
-    shop = open_mailroom()
+    shop = open_replacement_shop()
     outsider = shop.admin.open_tab("/translate/fr")
     expect not outsider.is_visible("Find and replace")
     outsider.visit("/translate/fr/replace")
@@ -213,7 +212,7 @@ test "only today's translators of a language are offered it, or can press" with 
 
 test "typing while a press is on its way doesn't hide what became of it" with test_tabs {
   play(() => {
-    shop = open_mailroom()
+    shop = open_replacement_shop()
     tab = open_list(shop, "e-mail", "courriel")
     is_stale = each(false, true)
     if is_stale { shop.translate("fr", "send", "Écrire un e-mail") }

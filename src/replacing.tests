@@ -1,13 +1,14 @@
 import calls { ExportCall, Seen }
 import tasks
 import server/scenarios { TestClient, anonymous, kill, start, wait }
-import ./languages { assign }
-import ./mailroom { french, french_before, open_mailroom }
-import ./main { play }
-import ./messages { add_message, rewrite }
-import ./previews
-import ./shop { Shop }
 import ./backlog
+import ./main { play }
+import ./messages
+import ./previews
+import ./translations
+import ./helpers/product { add_message, assign, rewrite }
+import ./helpers/replacement_shop { french, french_before, open_replacement_shop }
+import ./helpers/shop { Shop }
 
 const courriel = Terms { find: "e-mail", replacement: "courriel" }
 
@@ -33,7 +34,7 @@ test "every occurrence is replaced from the left, and what's put in isn't search
 
 test "the list has each translation with the text, by name, and changes nothing" with scenarios {
   play(() => {
-    shop = open_mailroom()
+    shop = open_replacement_shop()
     expect shown(shop, "e-mail", "courriel") == [
       "limit: Un courriel par jour, pas un courriel de plus",
       "send: Envoyer un courriel",
@@ -47,7 +48,7 @@ test "the list has each translation with the text, by name, and changes nothing"
 
 test "matching is plain and exact, and looks only at the language's translations" with scenarios {
   play(() => {
-    shop = open_mailroom()
+    shop = open_replacement_shop()
     expect shown(shop, " un", "")
       == ["limit: Un e-mail par jour, pas e-mail de plus", "send: Envoyer e-mail"]
     for absent in [
@@ -67,7 +68,7 @@ test "matching is plain and exact, and looks only at the language's translations
 
 test "one that the workbench would refuse is skipped, with its reason" with scenarios {
   play(() => {
-    shop = open_mailroom()
+    shop = open_replacement_shop()
     expect shown(shop, "mail", "mél") == [
       "email: E-mél",
       "limit: Un e-mél par jour, pas un e-mél de plus",
@@ -88,7 +89,7 @@ test "one that the workbench would refuse is skipped, with its reason" with scen
 
 test "a result that would fill the memory is skipped without being made" with scenarios {
   play(() => {
-    shop = open_mailroom()
+    shop = open_replacement_shop()
     shop.translate("fr", "back", "z".repeat(2_000))
     [found] = listing(shop.ann, Terms { find: "z", replacement: "y".repeat(500_000) }) else never
     expect found.would_read is none and found.outcome is :skipped(_)
@@ -97,7 +98,7 @@ test "a result that would fill the memory is skipped without being made" with sc
 
 test "an outdated translation is listed, but skipped" with scenarios {
   play(() => {
-    shop = open_mailroom()
+    shop = open_replacement_shop()
     rewrite(shop.admin, shop.id("back"), "Go home")
     expect shown(shop, "Retour", "Revenir") == [
       "back is skipped: The original has been rewritten. Open it, and read the new wording first.",
@@ -186,7 +187,7 @@ test "the other reasons for skipping come before an altered placeholder" with sc
 
 test "a list needs something to replace, and one of the language's translators" with scenarios {
   play(() => {
-    shop = open_mailroom()
+    shop = open_replacement_shop()
     expect shown(shop, "", "x") fails e and e.message == "Enter the text to find."
     expect shown(shop, "e-mail", "e-mail") fails e
       and e.message == "That's the same as the text to find."
@@ -214,7 +215,7 @@ pub const french_after: List<Text> = [
 
 test "a press saves the listed changes as its translator's, and nothing else" with scenarios {
   play(() => {
-    shop = open_mailroom()
+    shop = open_replacement_shop()
     (messages, german) = (shop.admin.send(Server.messages.list()), shop.entry("de", "send"))
     press = pressing(shop, courriel)
     wait(1h)
@@ -236,7 +237,7 @@ test "a press saves the listed changes as its translator's, and nothing else" wi
 
 test "a skipped translation stays as it was, even if a press names it" with scenarios {
   play(() => {
-    shop = open_mailroom()
+    shop = open_replacement_shop()
     rewrite(shop.admin, shop.id("limit"), "Two emails a day")
     terms = Terms { find: "mail", replacement: "mél" }
     for skipped in listing(shop.ann, terms).filter(it => it.outcome is not :ready) {
@@ -259,7 +260,7 @@ test "a skipped translation stays as it was, even if a press names it" with scen
 
 test "a replacement that has the text is made once, however often it's sent" with scenarios {
   play(() => {
-    shop = open_mailroom()
+    shop = open_replacement_shop()
     terms = Terms { find: "e-mail", replacement: "e-mail pro" }
     listed = listing(shop.ann, terms).map(it => it.listed)
     press = Server.replacing.save("fr", terms, listed + listed)
@@ -273,7 +274,7 @@ type Meanwhile = edited | edited_back | removed | deleted | rewritten | confirme
 
 test "nothing is saved if one of the listed translations has changed" with scenarios {
   play(() => {
-    shop = open_mailroom()
+    shop = open_replacement_shop()
     (press, id) = (pressing(shop, courriel), shop.id("send"))
     wait(1s)
     match each(Meanwhile.all) {
@@ -301,7 +302,7 @@ test "nothing is saved if one of the listed translations has changed" with scena
 
 test "a translation that has gained the text since the list is left alone" with scenarios {
   play(() => {
-    shop = open_mailroom()
+    shop = open_replacement_shop()
     press = pressing(shop, courriel)
     _ = shop.bo.send(shop.saving("fr", "back", "Retour aux e-mails"))
     shop.ann.send(press)
@@ -311,7 +312,7 @@ test "a translation that has gained the text since the list is left alone" with 
 
 test "only today's translators of a language can press" with scenarios {
   play(() => {
-    shop = open_mailroom()
+    shop = open_replacement_shop()
     press = pressing(shop, courriel)
     expect shop.admin.send(press) fails e and e.kind is :forbidden
     expect anonymous().send(press) fails e and e.kind is :signed_out
@@ -324,7 +325,7 @@ test "only today's translators of a language can press" with scenarios {
 test "of two presses and an edit that race, just one is kept, and all of it" with scenarios {
   set_time_limit(120s)
   play(() => {
-    shop = open_mailroom()
+    shop = open_replacement_shop()
     (press, typing) = (pressing(shop, courriel), shop.saving("fr", "send", "Écrire un e-mail"))
     replies = simulate(only: [], () => tasks.map_index(3, i => match i {
       0 => shop.ann.post_call(press)
@@ -346,7 +347,7 @@ test "of two presses and an edit that race, just one is kept, and all of it" wit
 test "a press saves all or none, even if the server crashes or its disk fails" with scenarios {
   set_time_limit(120s)
   play(() => {
-    shop = open_mailroom()
+    shop = open_replacement_shop()
     (same_call, press) = (shop.ann.with_header("idempotency-key", "k1"), pressing(shop, courriel))
     _ = simulate(() => same_call.post_call(press))
     expect french(shop) == french_before or french(shop) == french_after

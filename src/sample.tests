@@ -1,10 +1,9 @@
 import server/scenarios
 import ../share/placeholders
-import ./account { signed_in }
 import ./languages
 import ./main { play }
-import ./people { invited }
 import ./previews
+import ./helpers/accounts { invited, signed_in }
 
 test "the sample loads once, into an empty desk" with scenarios {
   play(() => {

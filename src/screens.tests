@@ -1,11 +1,8 @@
 import server/scenarios { TestClient }
-import ./account { signed_in }
 import ./main { play }
-import ./messages { Details, add_message }
-
-pub fn screen_id(client: TestClient, name: Str) -> Text {
-  copy (client.send(Server.screens.list()).first_where(link => link.name == name) else never).id
-}
+import ./messages { Details }
+import ./helpers/accounts { signed_in }
+import ./helpers/product { add_message, screen_id }
 
 fn screen_names(client: TestClient) -> List<Text> {
   client.send(Server.screens.list()).map(link => link.name)

@@ -1,51 +1,16 @@
 import csv
 import tasks
 import server/scenarios { TestClient, anonymous, kill, start, wait }
-import ./boutique { open_boutique }
-import ./languages { assign }
 import ./main { play }
-import ./messages { Details, add_message, rewrite }
+import ./messages { Details }
 import ./previews
 import ./screens
-import ./sheet_downloads { download }
-import ./shop { Shop }
+import ./helpers/product { add_message, assign, rewrite }
+import ./helpers/sheet_shop { by_hand, filled_in, open_sheet_shop }
+import ./helpers/shop { Shop }
+import ./helpers/spreadsheets { download, saving_ready, upload }
 
 with scenarios
-
-pub fn upload(client: TestClient, file: [u8], tag: Str = "fr") -> Review {
-  client.send(uploading(tag, file))
-}
-
-pub fn uploading(tag: Str, file: [u8]) -> calls.ExportCall<Review> {
-  sent = Upload<max_file_bytes> {
-    client_file_name: "a.csv",
-    client_content_type: "text/csv",
-    bytes: file,
-  }
-
-  Server.sheet_uploads.review(tag, sent)
-}
-
-// The boutique's "To do", as its translator hands it back.
-pub fn filled_in(shop: Shop, pay: Str = "Payer") -> Text {
-  texts: List<Text> = ["fr", pay, `Salut {name}`, "Soldes"]
-  var rows = csv.rows(download(shop.bo, :to_do), ','), sheet = csv.Writer.for_programs(',')
-  for i, text in texts {
-    rows[i][2] = text
-    sheet.write_row(rows[i])
-  }
-
-  sheet.take_text()
-}
-
-pub const by_hand = """
-  fr;name;original
-  Payer;pay;Pay
-  Salut \{nom};hello;Hi \{name}
-  Aide;help;Help
-  Soldes;sale;-20% today
-  Précédent;back;Back
-  """
 
 fn Review.verdicts(self) -> List<Verdict> { @rows.map(it => it.verdict) }
 
@@ -53,7 +18,7 @@ fn Review.verdicts(self) -> List<Verdict> { @rows.map(it => it.verdict) }
 
 test "an untouched download has nothing to save, however odd its wording" {
   play(() => {
-    shop = open_boutique()
+    shop = open_sheet_shop()
     plain = upload(shop.bo, download(shop.bo, :everything))
     expect plain.verdicts() == [:blank, :blank, :blank, :unchanged] and plain.completes == 0
     expect shop.entry("fr", "pay").status is :outdated
@@ -71,7 +36,7 @@ test "an untouched download has nothing to save, however odd its wording" {
 
 test "a file with no saved column can add translations, but replaces none" {
   play(() => {
-    reviewed = upload(open_boutique().bo, by_hand)
+    reviewed = upload(open_sheet_shop().bo, by_hand)
     expect reviewed.rows.map(it => it.row.number) == [2, 3, 4, 5, 6] and reviewed.completes == 0
     expect reviewed.verdicts() == [
       :conflict("Acheter"),
@@ -85,7 +50,7 @@ test "a file with no saved column can add translations, but replaces none" {
 
 test "a row that fits several verdicts gets the first" {
   play(() => {
-    shop = open_boutique()
+    shop = open_sheet_shop()
     too_long = "é".repeat(2_001)
     cases: List<(Text, Verdict)> = [
       ("help,Help,\u{a0} ,", :blank),
@@ -110,7 +75,7 @@ test "a row that fits several verdicts gets the first" {
 
 test "a screen that's empty or already whole isn't one more" {
   play(() => {
-    shop = open_boutique()
+    shop = open_sheet_shop()
     _ = shop.admin.send(Server.screens.add("Empty"))
     shop.translate("fr", "hello", `Salut {name}`)
     file = "name,original,fr,saved\nback,Back,Précédent,Retour\npay,Pay,Payer,Acheter"
@@ -120,7 +85,7 @@ test "a screen that's empty or already whole isn't one more" {
 
 test "a bad file is refused whole, and so is anyone but the language's translators" {
   play(() => {
-    shop = open_boutique()
+    shop = open_sheet_shop()
     file = filled_in(shop)
     expect upload(shop.bo, file, tag: "de") fails e and e.message.contains("has no “de” column")
     expect upload(shop.bo, file + "pay,Pay,Régler,,,") fails e
@@ -136,13 +101,8 @@ test "a bad file is refused whole, and so is anyone but the language's translato
 
 // ## Saving
 
-pub fn saving_ready(reviewed: Review) -> calls.ExportCall<()> {
-  ready = reviewed.rows.filter(it => it.verdict is :ready).map(it => it.row)
-  Server.sheet_uploads.save(reviewed.language.tag, ready)
-}
-
 // The languages of Cart, Checkout and Home.
-pub fn previewed(shop: Shop, tag: Text) -> List<Text> {
+fn previewed(shop: Shop, tag: Text) -> List<Text> {
   shop.admin.send(Server.previews.all(tag)).previews.map(it => it.language.tag)
 }
 
@@ -160,7 +120,7 @@ pub const french_after = `Payer by bo, Salut {name} by bo, Soldes by bo, Retour 
 
 test "a filled-in file makes its screens whole, but not until it's saved" {
   play(() => {
-    shop = open_boutique()
+    shop = open_sheet_shop()
     file = filled_in(shop)
     reviewed = upload(shop.bo, file)
     expect reviewed.verdicts() == [:ready, :ready, :ready] and reviewed.completes == 3
@@ -177,7 +137,7 @@ test "a filled-in file makes its screens whole, but not until it's saved" {
 
 test "a row that repeats an outdated translation confirms it" {
   play(() => {
-    shop = open_boutique()
+    shop = open_sheet_shop()
     shop.bo.send(saving_ready(upload(shop.bo, filled_in(shop, pay: "Acheter"))))
     expect shop.entry("fr", "pay").status is :current and french(shop).starts_with("Acheter by bo")
   })
@@ -185,7 +145,7 @@ test "a row that repeats an outdated translation confirms it" {
 
 test "a rewrite stops its row, and all of a save that was reviewed before it" {
   play(() => {
-    shop = open_boutique()
+    shop = open_sheet_shop()
     file = filled_in(shop)
     early = upload(shop.bo, file)
     rewrite(shop.admin, shop.id("pay"), "Pay later")
@@ -201,7 +161,7 @@ test "a rewrite stops its row, and all of a save that was reviewed before it" {
 
 test "a rival's translation stays, and stops all of a save that was reviewed before it" {
   play(() => {
-    shop = open_boutique()
+    shop = open_sheet_shop()
     file = filled_in(shop)
     early = upload(shop.bo, file)
     (text, verdict) = each(
@@ -223,7 +183,7 @@ test "a rival's translation stays, and stops all of a save that was reviewed bef
 
 test "a save is refused if it has a name twice, or its language has been taken away" {
   play(() => {
-    shop = open_boutique()
+    shop = open_sheet_shop()
     reviewed = upload(shop.bo, filled_in(shop))
     twice = Review { ..reviewed, rows: reviewed.rows + reviewed.rows }
     expect shop.bo.send(saving_ready(twice)) fails e and e.message.contains("repeats the name")
@@ -236,7 +196,7 @@ test "a save is refused if it has a name twice, or its language has been taken a
 test "a save that races a rewrite and a rival keeps all of its rows or none" {
   set_time_limit(120s)
   play(() => {
-    shop = open_boutique()
+    shop = open_sheet_shop()
     seen = shop.admin.send(Server.messages.get(shop.id("pay")))
     change = calls.Edit.of(seen, Details { ..seen, original: "Pay later" })
     rewriting = Server.messages.update(shop.id("pay"), change)
@@ -259,7 +219,7 @@ test "a save that races a rewrite and a rival keeps all of its rows or none" {
 test "a save keeps all of its rows or none, even if the server crashes or its disk fails" {
   set_time_limit(120s)
   play(() => {
-    shop = open_boutique()
+    shop = open_sheet_shop()
     same_call = shop.bo.with_header("idempotency-key", "k1")
     saving = saving_ready(upload(shop.bo, filled_in(shop)))
     _ = simulate(() => same_call.post_call(saving))

@@ -1,9 +1,9 @@
 import tasks
 import server/scenarios { anonymous, kill, start }
-import ./languages { assign }
 import ./main { play }
-import ./messages { Details, rewrite }
-import ./shop { Shop }
+import ./messages { Details }
+import ./helpers/product { assign, rewrite }
+import ./helpers/shop { Shop }
 
 test "a rewrite outdates a translation until its translator confirms it" with scenarios {
   play(() => {

@@ -2,15 +2,14 @@
 import calls { Seen }
 import test_tabs { BrowserTab, css, role }
 import server/scenarios { becomes_true, wait }
-import ./boutique { open_boutique }
-import ./languages { assign }
 import ./main { play }
-import ./messages { add_message, rewrite }
-import ./page { tabs_to }
-import ./sheet_downloads { download }
-import ./sheet_uploads { by_hand, filled_in, french, french_after, french_before }
-import ./shop { Shop }
+import ./sheet_uploads { french, french_after, french_before }
 import ./translations
+import ./helpers/keyboard { tabs_to }
+import ./helpers/product { add_message, assign, rewrite }
+import ./helpers/sheet_shop { by_hand, filled_in, open_sheet_shop }
+import ./helpers/shop { Shop }
+import ./helpers/spreadsheets { download }
 
 with scenarios
 
@@ -24,7 +23,7 @@ fn counts(tab: BrowserTab) -> Text { tab.texts(css(".stats dd")).join(" ") }
 
 test "a review lists the ready rows, and one press saves them" with test_tabs {
   play(() => {
-    shop = open_boutique()
+    shop = open_sheet_shop()
     tab = shop.bo.open_tab("/translate/fr")
     choose(tab, "fr.csv", filled_in(shop))
     expect tab.is_visible("3 rows are ready, and would make 3 more screens whole.")
@@ -41,7 +40,7 @@ test "a review lists the ready rows, and one press saves them" with test_tabs {
 
 test "on a phone, a review explains each problem, and a keyboard saves the rest" with test_tabs {
   play(() => {
-    shop = open_boutique()
+    shop = open_sheet_shop()
     tab = shop.bo.open_tab("/translate/fr")
     tab.resize(360, 800)
     expect tabs_to(tab, "Upload") and not tab.overflows_horizontally(css("html"))
@@ -65,7 +64,7 @@ test "on a phone, a review explains each problem, and a keyboard saves the rest"
 
 test "a stale save brings a fresh review, which a double press can't save" with test_tabs {
   play(() => {
-    shop = open_boutique()
+    shop = open_sheet_shop()
     tab = shop.bo.open_tab("/translate/fr")
     choose(tab, "fr.csv", filled_in(shop))
     rewrite(shop.admin, shop.id("pay"), "Pay later")
@@ -114,7 +113,7 @@ fn expect_held_review(tab: BrowserTab, only_ready: Text) {
 
 test "a translation that was removed since the download isn't put back" with test_tabs {
   play(() => {
-    shop = open_boutique()
+    shop = open_sheet_shop()
     file = download(shop.bo, :everything)
     shop.ann.send(Server.translations.remove("fr", shop.id("back"), Seen.of("Retour")))
     tab = shop.bo.open_tab("/translate/fr")
@@ -128,7 +127,7 @@ test "a translation that was removed since the download isn't put back" with tes
 
 test "a row that has become ready since the review isn't saved" with test_tabs {
   play(() => {
-    shop = open_boutique()
+    shop = open_sheet_shop()
     file = filled_in(shop)
     rewrite(shop.admin, shop.id("pay"), "Pay later")
     tab = shop.bo.open_tab("/translate/fr")
@@ -141,7 +140,7 @@ test "a row that has become ready since the review isn't saved" with test_tabs {
 
 test "a refused file, an untouched one and a cancelled one save nothing" with test_tabs {
   play(() => {
-    shop = open_boutique()
+    shop = open_sheet_shop()
     tab = shop.bo.open_tab("/translate/fr")
     choose(tab, "big.csv", "name,original,fr" + "\n".repeat(20_000_000))
     expect tab.is_visible("big.csv is too large. A file can be up to 20 MB.")
@@ -163,7 +162,7 @@ test "a refused file, an untouched one and a cancelled one save nothing" with te
 
 test "only today's translators of a language can upload to it, or save" with test_tabs {
   play(() => {
-    shop = open_boutique()
+    shop = open_sheet_shop()
     expect not shop.admin.open_tab("/translate/fr").is_visible("Upload")
     tab = shop.bo.open_tab("/translate/fr")
     choose(tab, "fr.csv", filled_in(shop))

@@ -9,11 +9,11 @@
 //   unused
 import calls { Edit, ExportCall }
 import server/scenarios { TestClient }
-import ./account { signed_in }
-import ./languages { add_languages, assign }
-import ./messages { add_message }
-import ./people { invited }
-import ./translations
+import ../messages
+import ../previews
+import ../translations
+import ./accounts { invited, signed_in }
+import ./product { add_languages, add_message, assign, screen_id }
 
 // Ann translates both kinds of French, and Bo translates French and German.
 pub data Shop { admin: TestClient, ann: TestClient, bo: TestClient }
@@ -69,4 +69,10 @@ pub fn Shop.translate(self, tag: Str, name: Str, text: Str) {
 pub fn Shop.entry(self, tag: Str, name: Str) -> translations.Entry {
   entries = @admin.send(Server.translations.of_message(@id(name)))
   copy (entries.first_where(entry => entry.language.tag == tag) else never)
+}
+
+// Gives the language and the lines, as in "fr: Votre panier | Retour".
+pub fn Shop.preview(self, screen: Str, tag: Text) -> Text {
+  it = @ann.send(Server.previews.one(screen_id(@ann, screen), tag)).preview
+  "{it.language.tag}: {it.lines.map(line => line.text).join(" | ")}"
 }

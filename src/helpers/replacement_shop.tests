@@ -1,9 +1,9 @@
 // The desk that the scenes about find and replace start from. It has the Shop's people and
 // languages, and its messages are all on the screen Account.
 import calls { Edit }
-import ./messages { add_message }
+import ../translations
+import ./product { add_message }
 import ./shop { Shop }
-import ./translations
 
 // Each has its name, its original and its French.
 const wordings: List<(Text, Text, Text)> = [
@@ -15,7 +15,7 @@ const wordings: List<(Text, Text, Text)> = [
 ]
 
 // Ann and Bo translate French, and Bo has written all of it.
-pub fn open_mailroom() -> Shop {
+pub fn open_replacement_shop() -> Shop {
   shop = Shop.empty()
   for (name, original, text) in wordings {
     id = add_message(shop.admin, name, original, ["Account"])
