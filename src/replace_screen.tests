@@ -2,10 +2,9 @@
 import test_tabs { BrowserTab, css, role }
 import server/scenarios { becomes_true, wait }
 import ./main { play }
-import ./replacing { french_after }
 import ./helpers/keyboard { tabs_to }
 import ./helpers/product { add_message, assign, rewrite }
-import ./helpers/replacement_shop { french, french_before, open_replacement_shop }
+import ./helpers/replacement_shop { after_replacing, before_replacing, open_replacement_shop }
 import ./helpers/shop { Shop }
 
 with scenarios
@@ -38,10 +37,10 @@ test "a list shows each change, and one press saves them" with test_tabs {
       `sent|e-mail envoyé à {email}|courriel envoyé à {email}|Ready`,
     ]
 
-    expect tab.is_visible("3 translations would change.") and french(shop) == french_before
+    expect tab.is_visible("3 translations would change.") and shop.french() == before_replacing
     expect tab.attribute("Change 3 translations", "aria-busy") is none
     tab.click("Change 3 translations")
-    expect tab.is_visible("Changed 3 translations.") and french(shop) == french_after
+    expect tab.is_visible("Changed 3 translations.") and shop.french() == after_replacing
     expect tab.address() == "/translate/fr"
   })
 }
@@ -64,7 +63,7 @@ test "on a phone, a list explains what's skipped, and a keyboard saves the rest"
     expect not tab.overflows_horizontally(css("html")) and tabs_to(tab, "Change 3 translations")
     tab.press("enter")
     expect tab.is_visible("Changed 3 translations.")
-    expect french(shop)[3] == "E-mél by ann" and french(shop)[1] == french_before[1]
+    expect shop.french()[3] == "E-mél by ann" and shop.french()[1] == before_replacing[1]
   })
 }
 
@@ -89,8 +88,8 @@ test "the page says when there's nothing to save, and keeps a term's spaces" wit
 
     list(tab, " un", "")
     tab.click("Change 2 translations")
-    expect french(shop)[0] == "Envoyer e-mail by ann"
-    expect french(shop)[2] == "Un e-mail par jour, pas e-mail de plus by ann"
+    expect shop.french()[0] == "Envoyer e-mail by ann"
+    expect shop.french()[2] == "Un e-mail par jour, pas e-mail de plus by ann"
   })
 }
 
@@ -111,7 +110,7 @@ test "a press saves every page of the list, even while it shows only what's skip
     tab.press("escape")
     expect tab.texts(css("tbody a")) == ["sent"]
     tab.click("Change 28 translations")
-    expect french(shop)[0] == "Envoyer un e-mél by ann"
+    expect shop.french()[0] == "Envoyer un e-mél by ann"
     expect shop.entry("fr", "more34").saved?.text == "Plus de méls"
   })
 }
@@ -125,7 +124,7 @@ test "a double press or a lost reply replaces once" with test_tabs {
     tab.double_click("Change 3 translations")
     expect becomes_true(10s, () => tab.is_visible("Changed 3 translations."))
     wait(1m)
-    expect french(shop)[0] == "Envoyer un e-mail pro by ann" and rows(tab) == []
+    expect shop.french()[0] == "Envoyer un e-mail pro by ann" and rows(tab) == []
   })
 }
 
@@ -137,12 +136,12 @@ test "a stale press brings a fresh list, which a double press can't save" with t
     wait(5s)
     tab.click("Change 3 translations")
     expect tab.has_text(css(":focus"), "Nothing was saved")
-    expect french(shop) == [Text("Écrire un e-mail by bo")] + french_before[1..]
+    expect shop.french() == [Text("Écrire un e-mail by bo")] + before_replacing[1..]
     expect rows(tab)[1] == "send|Écrire un e-mail|Écrire un courriel|Ready"
     expect tab.is_disabled("Change 3 translations")
     wait(1s)
     tab.click("Change 3 translations")
-    expect french(shop) == [Text("Écrire un courriel by ann")] + french_after[1..]
+    expect shop.french() == [Text("Écrire un courriel by ann")] + after_replacing[1..]
   })
 }
 
@@ -178,8 +177,8 @@ test "a press changes only what was listed as ready, whatever happens meanwhile"
     _ = shop.bo.send(shop.saving("fr", "back", "Retour aux e-mails"))
     wait(5s)
     tab.click("Change 2 translations")
-    expect french(shop)
-      == french_before[..1] + french_after[1..4] + [Text("Retour aux e-mails by bo")]
+    expect shop.french()
+      == before_replacing[..1] + after_replacing[1..4] + [Text("Retour aux e-mails by bo")]
   })
 }
 
@@ -191,7 +190,7 @@ test "typing drops the list, and cancelling saves nothing" with test_tabs {
     expect rows(tab) == [] and not tab.is_visible("Change 3 translations")
     tab.click("List the changes")
     tab.click("Cancel")
-    expect tab.address() == "/translate/fr" and french(shop) == french_before
+    expect tab.address() == "/translate/fr" and shop.french() == before_replacing
   })
 }
 
@@ -206,7 +205,8 @@ test "only today's translators of a language are offered it, or can press" with 
     tab = open_list(shop, "e-mail", "courriel")
     assign(shop.admin, "fr", [])
     tab.click("Change 3 translations")
-    expect tab.screen().contains("You don't translate French.") and french(shop) == french_before
+    expect tab.screen().contains("You don't translate French.")
+      and shop.french() == before_replacing
   })
 }
 

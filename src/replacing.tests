@@ -7,7 +7,7 @@ import ./messages
 import ./previews
 import ./translations
 import ./helpers/product { add_message, assign, rewrite }
-import ./helpers/replacement_shop { french, french_before, open_replacement_shop }
+import ./helpers/replacement_shop { after_replacing, before_replacing, open_replacement_shop }
 import ./helpers/shop { Shop }
 
 const courriel = Terms { find: "e-mail", replacement: "courriel" }
@@ -42,7 +42,7 @@ test "the list has each translation with the text, by name, and changes nothing"
     ]
 
     expect listing(shop.ann, courriel)[1].listed.text == "Envoyer un e-mail"
-    expect french(shop) == french_before
+    expect shop.french() == before_replacing
   })
 }
 
@@ -205,14 +205,6 @@ fn pressing(shop: Shop, terms: Terms) -> ExportCall<()> {
   Server.replacing.save("fr", terms, ready.map(it => it.listed))
 }
 
-pub const french_after: List<Text> = [
-  "Envoyer un courriel by ann",
-  `courriel envoyé à {email} by ann`,
-  "Un courriel par jour, pas un courriel de plus by ann",
-  "E-mail by bo",
-  "Retour by bo",
-]
-
 test "a press saves the listed changes as its translator's, and nothing else" with scenarios {
   play(() => {
     shop = open_replacement_shop()
@@ -224,13 +216,14 @@ test "a press saves the listed changes as its translator's, and nothing else" wi
     kill()
     start([])
 
-    expect french(shop) == french_after
+    expect shop.french() == after_replacing
     expect shop.entry("fr", "send").saved is some(it) and pressed_at <= it.at < pressed_at + 1s
     expect shop.entry("de", "send") == german
       and shop.admin.send(Server.messages.list()) == messages
     for tag in ["fr", "fr-CA"] {
       [account] = shop.admin.send(Server.previews.all(tag)).previews else never
-      expect account.lines.map(it => it.text) == french_after.map(it => Text(it.cut_text(" by ").0))
+      expect account.lines.map(it => it.text)
+        == after_replacing.map(it => Text(it.cut_text(" by ").0))
     }
   })
 }
@@ -246,10 +239,10 @@ test "a skipped translation stays as it was, even if a press names it" with scen
     }
 
     shop.ann.send(pressing(shop, terms))
-    expect french(shop) == [
+    expect shop.french() == [
       "Envoyer un e-mél by ann",
-      french_before[1],
-      french_before[2],
+      before_replacing[1],
+      before_replacing[2],
       "E-mél by ann",
       "Retour by bo",
     ]
@@ -266,7 +259,7 @@ test "a replacement that has the text is made once, however often it's sent" wit
     press = Server.replacing.save("fr", terms, listed + listed)
     shop.ann.send(press)
     expect shop.ann.send(press) fails e and e.code == "stale_list"
-    expect french(shop)[0] == "Envoyer un e-mail pro by ann"
+    expect shop.french()[0] == "Envoyer un e-mail pro by ann"
   })
 }
 
@@ -306,7 +299,7 @@ test "a translation that has gained the text since the list is left alone" with 
     press = pressing(shop, courriel)
     _ = shop.bo.send(shop.saving("fr", "back", "Retour aux e-mails"))
     shop.ann.send(press)
-    expect french(shop) == french_after[..4] + [Text("Retour aux e-mails by bo")]
+    expect shop.french() == after_replacing[..4] + [Text("Retour aux e-mails by bo")]
   })
 }
 
@@ -318,7 +311,7 @@ test "only today's translators of a language can press" with scenarios {
     expect anonymous().send(press) fails e and e.kind is :signed_out
     assign(shop.admin, "fr", [])
     expect shop.ann.send(press) fails e and e.kind is :forbidden
-    expect french(shop) == french_before
+    expect shop.french() == before_replacing
   })
 }
 
@@ -335,12 +328,12 @@ test "of two presses and an edit that race, just one is kept, and all of it" wit
 
     expect replies.count(it => it.status() == 200) == 1
     expected: List<Text> = match replies.find_where(it => it.status() == 200) else never {
-      0 => french_after
-      1 => french_after.map(it => it.replace("by ann", "by bo"))
-      else => [Text("Écrire un e-mail by bo")] + french_before[1..]
+      0 => after_replacing
+      1 => after_replacing.map(it => it.replace("by ann", "by bo"))
+      else => [Text("Écrire un e-mail by bo")] + before_replacing[1..]
     }
 
-    expect french(shop) == expected
+    expect shop.french() == expected
   })
 }
 
@@ -350,8 +343,8 @@ test "a press saves all or none, even if the server crashes or its disk fails" w
     shop = open_replacement_shop()
     (same_call, press) = (shop.ann.with_header("idempotency-key", "k1"), pressing(shop, courriel))
     _ = simulate(() => same_call.post_call(press))
-    expect french(shop) == french_before or french(shop) == french_after
+    expect shop.french() == before_replacing or shop.french() == after_replacing
     same_call.send(press)
-    expect french(shop) == french_after
+    expect shop.french() == after_replacing
   })
 }

@@ -6,7 +6,7 @@ import ./messages { Details }
 import ./previews
 import ./screens
 import ./helpers/product { add_message, assign, rewrite }
-import ./helpers/sheet_shop { by_hand, filled_in, open_sheet_shop }
+import ./helpers/sheet_shop { after_upload, before_upload, by_hand, filled_in, open_sheet_shop }
 import ./helpers/shop { Shop }
 import ./helpers/spreadsheets { download, saving_ready, upload }
 
@@ -106,31 +106,19 @@ fn previewed(shop: Shop, tag: Text) -> List<Text> {
   shop.admin.send(Server.previews.all(tag)).previews.map(it => it.language.tag)
 }
 
-// The French for pay, hello, sale and back.
-pub fn french(shop: Shop) -> Text {
-  described = ["pay", "hello", "sale", "back"].map(name => {
-    shop.entry("fr", name).saved.map(it => "{it.text} by {it.author}") else "none"
-  })
-
-  described.join(", ")
-}
-
-pub const french_before = "Acheter by ann, none, none, Retour by ann"
-pub const french_after = `Payer by bo, Salut {name} by bo, Soldes by bo, Retour by ann`
-
 test "a filled-in file makes its screens whole, but not until it's saved" {
   play(() => {
     shop = open_sheet_shop()
     file = filled_in(shop)
     reviewed = upload(shop.bo, file)
     expect reviewed.verdicts() == [:ready, :ready, :ready] and reviewed.completes == 3
-    expect previewed(shop, "fr") == ["en", "en", "en"] and french(shop) == french_before
+    expect previewed(shop, "fr") == ["en", "en", "en"] and shop.french() == before_upload
 
     shop.bo.send(saving_ready(reviewed))
     kill()
     start([])
     for tag in ["fr", "fr-CA"] { expect previewed(shop, tag) == ["fr", "fr", "fr"] }
-    expect previewed(shop, "de") == ["en", "en", "en"] and french(shop) == french_after
+    expect previewed(shop, "de") == ["en", "en", "en"] and shop.french() == after_upload
     expect upload(shop.bo, file).verdicts() == [:unchanged, :unchanged, :unchanged]
   })
 }
@@ -139,7 +127,7 @@ test "a row that repeats an outdated translation confirms it" {
   play(() => {
     shop = open_sheet_shop()
     shop.bo.send(saving_ready(upload(shop.bo, filled_in(shop, pay: "Acheter"))))
-    expect shop.entry("fr", "pay").status is :current and french(shop).starts_with("Acheter by bo")
+    expect shop.entry("fr", "pay").status is :current and shop.french()[3] == "Acheter by bo"
   })
 }
 
@@ -150,7 +138,7 @@ test "a rewrite stops its row, and all of a save that was reviewed before it" {
     early = upload(shop.bo, file)
     rewrite(shop.admin, shop.id("pay"), "Pay later")
     expect shop.bo.send(saving_ready(early)) fails e and e.code == "stale_review"
-    expect french(shop) == french_before
+    expect shop.french() == before_upload
 
     fresh = upload(shop.bo, file)
     expect fresh.verdicts() == [:rewritten("Pay later"), :ready, :ready] and fresh.completes == 1
@@ -171,7 +159,7 @@ test "a rival's translation stays, and stops all of a save that was reviewed bef
     shop.translate("fr", "hello", text)
     rivals = shop.entry("fr", "hello")
     expect shop.bo.send(saving_ready(early)) fails e and e.code == "stale_review"
-    expect french(shop) == "Acheter by ann, {text} by ann, none, Retour by ann"
+    expect shop.french() == ["none", "{text} by ann", "Retour by ann", "Acheter by ann"]
 
     wait(1m)
     fresh = upload(shop.bo, file)
@@ -189,7 +177,7 @@ test "a save is refused if it has a name twice, or its language has been taken a
     expect shop.bo.send(saving_ready(twice)) fails e and e.message.contains("repeats the name")
     assign(shop.admin, "fr", [])
     expect shop.bo.send(saving_ready(reviewed)) fails e and e.kind is :forbidden
-    expect french(shop) == french_before
+    expect shop.french() == before_upload
   })
 }
 
@@ -209,9 +197,9 @@ test "a save that races a rewrite and a rival keeps all of its rows or none" {
     }))
 
     is_kept = replies[0].status() == 200
-    rivals = `Acheter by ann, Bonjour {name} by ann, none, Retour by ann`
+    rivals: List<Text> = ["none", `Bonjour {name} by ann`, "Retour by ann", "Acheter by ann"]
     expect is_kept != (replies[1].status() == 200)
-    expect french(shop) == if is_kept { french_after } else { rivals }
+    expect shop.french() == if is_kept { after_upload } else { rivals }
     expect shop.entry("fr", "pay").status is :outdated
   })
 }
@@ -223,8 +211,8 @@ test "a save keeps all of its rows or none, even if the server crashes or its di
     same_call = shop.bo.with_header("idempotency-key", "k1")
     saving = saving_ready(upload(shop.bo, filled_in(shop)))
     _ = simulate(() => same_call.post_call(saving))
-    expect french(shop) == french_before or french(shop) == french_after
+    expect shop.french() == before_upload or shop.french() == after_upload
     same_call.send(saving)
-    expect french(shop) == french_after
+    expect shop.french() == after_upload
   })
 }

@@ -3,11 +3,10 @@ import calls { Seen }
 import test_tabs { BrowserTab, css, role }
 import server/scenarios { becomes_true, wait }
 import ./main { play }
-import ./sheet_uploads { french, french_after, french_before }
 import ./translations
 import ./helpers/keyboard { tabs_to }
 import ./helpers/product { add_message, assign, rewrite }
-import ./helpers/sheet_shop { by_hand, filled_in, open_sheet_shop }
+import ./helpers/sheet_shop { after_upload, before_upload, by_hand, filled_in, open_sheet_shop }
 import ./helpers/shop { Shop }
 import ./helpers/spreadsheets { download }
 
@@ -27,14 +26,14 @@ test "a review lists the ready rows, and one press saves them" with test_tabs {
     tab = shop.bo.open_tab("/translate/fr")
     choose(tab, "fr.csv", filled_in(shop))
     expect tab.is_visible("3 rows are ready, and would make 3 more screens whole.")
-    expect counts(tab) == "3 0 0 0 0 0 0" and french(shop) == french_before
+    expect counts(tab) == "3 0 0 0 0 0 0" and shop.french() == before_upload
     expect tab.texts(css("#ready tbody td")).join("|")
       == `pay|2|Pay|Payer|Acheter|hello|3|Hi {name}|Salut {name}||sale|4|-20% today|Soldes|`
 
     tab.set_network(:lost_reply(1))
     tab.click("Save 3 translations")
     expect becomes_true(10s, () => tab.is_visible("Saved 3 translations."))
-    expect tab.is_visible("All caught up") and french(shop) == french_after
+    expect tab.is_visible("All caught up") and shop.french() == after_upload
   })
 }
 
@@ -58,7 +57,7 @@ test "on a phone, a review explains each problem, and a keyboard saves the rest"
     tab.press_in("Go back to its review", "enter")
     expect tabs_to(tab, "Save 1 translation")
     tab.press("enter")
-    expect french(shop) == "Acheter by ann, none, Soldes by bo, Retour by ann"
+    expect shop.french() == ["Soldes by bo", "none", "Retour by ann", "Acheter by ann"]
   })
 }
 
@@ -69,13 +68,14 @@ test "a stale save brings a fresh review, which a double press can't save" with 
     choose(tab, "fr.csv", filled_in(shop))
     rewrite(shop.admin, shop.id("pay"), "Pay later")
     tab.click("Save 3 translations")
-    expect tab.has_text(css("p:focus"), "Nothing was saved") and french(shop) == french_before
+    expect tab.has_text(css("p:focus"), "Nothing was saved") and shop.french() == before_upload
     expect tab.is_visible("2 rows are ready, and would make 1 more screen whole.")
     expect counts(tab) == "2 0 0 0 1 0 0" and tab.texts(css("#problems dd")) == ["Pay later", "Pay"]
     expect tab.is_disabled("Save 2 translations")
     wait(1s)
     tab.click("Save 2 translations")
-    expect french(shop) == `Acheter by ann, Salut {name} by bo, Soldes by bo, Retour by ann`
+    expect shop.french()
+      == ["Soldes by bo", `Salut {name} by bo`, "Retour by ann", "Acheter by ann"]
   })
 }
 
@@ -134,7 +134,8 @@ test "a row that has become ready since the review isn't saved" with test_tabs {
     choose(tab, "fr.csv", file)
     rewrite(shop.admin, shop.id("pay"), "Pay")
     tab.click("Save 2 translations")
-    expect french(shop) == `Acheter by ann, Salut {name} by bo, Soldes by bo, Retour by ann`
+    expect shop.french()
+      == ["Soldes by bo", `Salut {name} by bo`, "Retour by ann", "Acheter by ann"]
   })
 }
 
@@ -156,7 +157,7 @@ test "a refused file, an untouched one and a cancelled one save nothing" with te
 
     choose(tab, "fr.csv", filled_in(shop))
     tab.click("Cancel")
-    expect not tab.is_visible("Go back to its review") and french(shop) == french_before
+    expect not tab.is_visible("Go back to its review") and shop.french() == before_upload
   })
 }
 
@@ -168,6 +169,6 @@ test "only today's translators of a language can upload to it, or save" with tes
     choose(tab, "fr.csv", filled_in(shop))
     assign(shop.admin, "fr", [])
     tab.click("Save 3 translations")
-    expect tab.screen().contains("You don't translate French.") and french(shop) == french_before
+    expect tab.screen().contains("You don't translate French.") and shop.french() == before_upload
   })
 }

@@ -1,4 +1,4 @@
-// The desk that the scenes about find and replace start from. It has the Shop's people and
+// The Shop that the scenes about find and replace start from. It has the usual people and
 // languages, and its messages are all on the screen Account.
 import calls { Edit }
 import ../translations
@@ -26,11 +26,13 @@ pub fn open_replacement_shop() -> Shop {
   shop
 }
 
-// The French, in the order above.
-pub fn french(shop: Shop) -> List<Text> {
-  wordings.map(((name, _, _)) => {
-    shop.entry("fr", name).saved.map(it => "{it.text} by {it.author}") else "none"
-  })
-}
+// What `shop.french()` gives at the start, and once Ann has replaced "e-mail" with "courriel".
+pub const before_replacing: List<Text> = wordings.map(((_, _, text)) => "{text} by bo")
 
-pub const french_before: List<Text> = wordings.map(((_, _, text)) => "{text} by bo")
+pub const after_replacing: List<Text> = [
+  "Envoyer un courriel by ann",
+  `courriel envoyé à {email} by ann`,
+  "Un courriel par jour, pas un courriel de plus by ann",
+  "E-mail by bo",
+  "Retour by bo",
+]

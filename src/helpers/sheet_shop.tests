@@ -1,4 +1,4 @@
-// The desk that the scenes about spreadsheets start from. It has the Shop's people and languages.
+// The Shop that the scenes about spreadsheets start from. It has the usual people and languages.
 //
 //   Message   Original     Screens                French
 //   sale      -20% today   Cart
@@ -34,6 +34,16 @@ pub fn filled_in(shop: Shop, pay: Str = "Payer") -> Text {
 
   sheet.take_text()
 }
+
+// What `shop.french()` gives at the start, and once Bo has saved that file.
+pub const before_upload: List<Text> = ["none", "none", "Retour by ann", "Acheter by ann"]
+
+pub const after_upload: List<Text> = [
+  "Soldes by bo",
+  `Salut {name} by bo`,
+  "Retour by ann",
+  "Payer by bo",
+]
 
 // A file that didn't start as a download.
 pub const by_hand = """

@@ -76,3 +76,10 @@ pub fn Shop.preview(self, screen: Str, tag: Text) -> Text {
   it = @ann.send(Server.previews.one(screen_id(@ann, screen), tag)).preview
   "{it.language.tag}: {it.lines.map(line => line.text).join(" | ")}"
 }
+
+// Each message's French, as in "Retour by ann" or "none", with the oldest message first.
+pub fn Shop.french(self) -> List<Text> {
+  @admin.send(Server.messages.list()).sorted_by(it => it.id[..]).map(message => {
+    @entry("fr", message.name).saved.map(it => "{it.text} by {it.author}") else "none"
+  })
+}
