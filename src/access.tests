@@ -10,7 +10,7 @@ import ./replacing { Terms }
 import ./sample
 import ./screens
 import ./translations
-import ./helpers/accounts { invited, joined, signed_in }
+import ./helpers/accounts { id_of, joined, signed_in }
 import ./helpers/product { add_message, assign, screen_id }
 import ./helpers/spreadsheets { saving_ready, upload, uploading }
 
@@ -26,9 +26,9 @@ test "each route refuses the roles that may not use it" with scenarios {
 test "only developers can tell what a member's email address is" with scenarios {
   set_time_limit(5m)
   two_worlds.run(play, worlds => {
-    (admin, (bo, bo_id)) = (signed_in("admin"), invited("bo"))
+    (admin, bo) = (signed_in("admin"), joined("bo"))
     admin.send(Server.languages.add("fr", "French", "en"))
-    assign(admin, "fr", [bo_id])
+    assign(admin, "fr", [id_of(admin, "bo")])
     _ = worlds.secretly_either(
       owner: admin,
       outsiders: [bo, anonymous()],
@@ -66,13 +66,14 @@ const only_for_the_team = """
 
 // This is called twice on one server, with a different name each time.
 fn set_up_users(name: Str) -> Customer {
-  (translator, translator_id) = invited(name)
+  translator = joined(name)
   (signed_out, admin) = (joined("old-{name}"), signed_in("admin"))
   expect signed_out.post("/_calls/sign_out", "").status() == 204
-  (developer, _) = invited("dev-{name}", :developer)
-  (leaver, leaver_id) = invited("left-{name}", :developer)
+  developer = joined("dev-{name}", :developer)
+  leaver = joined("left-{name}", :developer)
+  leaver_id = id_of(admin, "left-{name}")
   admin.send(Server.people.set_disabled(leaver_id, true))
-  use_the_desk(admin, translator, [translator_id, leaver_id], name)
+  use_the_desk(admin, translator, [id_of(admin, name), leaver_id], name)
   Customer {
     people: [admin, copy developer, copy translator],
     refused: [

@@ -3,7 +3,7 @@ import test_tabs { BrowserTab, css, role }
 import server/scenarios { becomes_true, wait }
 import ./languages
 import ./main { play }
-import ./helpers/accounts { id_of, invited }
+import ./helpers/accounts { id_of, joined }
 import ./helpers/product { add_message, assign, rewrite }
 import ./helpers/shop { Shop }
 
@@ -253,9 +253,9 @@ test "someone else's language can be read but not written" with test_tabs {
 test "someone with no language is told so, and with one goes straight to its queue" with test_tabs {
   play(() => {
     shop = Shop()
-    (cy, id) = invited("cy")
+    cy = joined("cy")
     expect cy.open_tab("/translate").has_text(css(".empty"), "You don't translate any yet.")
-    assign(shop.admin, "de", [id])
+    assign(shop.admin, "de", [id_of(shop.admin, "cy")])
     expect cy.open_tab("/translate").address() == "/translate/de/{shop.id("back")}"
   })
 }

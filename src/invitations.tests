@@ -7,17 +7,10 @@ import ./main { play }
 import ./people
 import ./reset
 import ./roles { Role }
-import ./helpers/accounts { id_of, invited, mailed_code, signed_in }
+import ./helpers/accounts { id_of, invite, joined, mailed_code, signed_in }
 import ./helpers/product { add_languages, assign, language }
 
 with scenarios
-
-// Returns the code in their link.
-fn invite(sender: TestClient, name: Str, role: Role) -> Text {
-  since = checkpoint()
-  sender.send(Server.people.invite(name, "{name}@example.com", role))
-  mailed_code(name, since)
-}
 
 fn joins_by(code: Str) -> Bool {
   anonymous().send(Server.reset.set_password(code, "a-password")) catch refusal {
@@ -36,7 +29,8 @@ type Afterward = nothing | enabled | restarted
 
 test "a disabled admin's invitations are withdrawn, unless accepted or sent again" {
   play(() => {
-    (admin, (boss, boss_id)) = (signed_in("admin"), invited("boss", :admin))
+    (admin, boss) = (signed_in("admin"), joined("boss", :admin))
+    boss_id = id_of(admin, "boss")
     (p, s) = (invite(boss, "p", :admin), invite(boss, "s", :translator))
     expect joins_by(invite(boss, "q", :translator))
     _ = invite(boss, "r", :translator)
@@ -70,7 +64,8 @@ test "a disabled admin's invitations are withdrawn, unless accepted or sent agai
 
 test "a demoted admin keeps only the invitations that they could still send" {
   play(() => {
-    (admin, (boss, boss_id)) = (signed_in("admin"), invited("boss", :admin))
+    (admin, boss) = (signed_in("admin"), joined("boss", :admin))
+    boss_id = id_of(admin, "boss")
     codes = [
       invite(boss, "p", :admin),
       invite(boss, "d", :developer),
@@ -87,7 +82,8 @@ test "a demoted admin keeps only the invitations that they could still send" {
 
 test "an invitation goes with its sender even if it's disabled, or has been given a language" {
   play(() => {
-    (admin, (boss, boss_id)) = (signed_in("admin"), invited("boss", :admin))
+    (admin, boss) = (signed_in("admin"), joined("boss", :admin))
+    boss_id = id_of(admin, "boss")
     _ = invite(boss, "t", each(Role.all))
     add_languages(admin)
     assign(admin, "fr", [id_of(admin, "t"), boss_id])
@@ -101,13 +97,12 @@ test "an invitation goes with its sender even if it's disabled, or has been give
 
 test "raising an invitation's role doesn't count as sending it" {
   play(() => {
-    admin = signed_in("admin")
-    ((dev, dev_id), (boss, boss_id)) = (invited("dev", :developer), invited("boss", :admin))
+    (admin, dev, boss) = (signed_in("admin"), joined("dev", :developer), joined("boss", :admin))
     code = invite(dev, "t", :translator)
     boss.send(Server.people.set_role(id_of(boss, "t"), :admin))
-    is_sender_disabled = each(false, true)
-    admin.send(Server.people.set_disabled(if is_sender_disabled { dev_id } else { boss_id }, true))
-    if is_sender_disabled {
+    leaver = each("boss", "dev")
+    admin.send(Server.people.set_disabled(id_of(admin, leaver), true))
+    if leaver == "dev" {
       expect not joins_by(code)
     } else {
       expect joins_by(code) and signed_in("t").send(Server.account.is_admin())
@@ -152,21 +147,21 @@ test "a link works until it's used, or its last sender is disabled or can no lon
   set_time_limit(5m)
   play(() => {
     admin = signed_in("admin")
-    var clients = Map.of(Sender.all, it => (it, invited(it.name, :admin).0))
+    var clients = Map.of(Sender.all, it => (it, joined(it.name, :admin)))
     var roles = Map.of(Sender.all, it => (it, Role.admin))
-    var links = Map<Guest, Link>(), joined = List<Text>()
+    var links = Map<Guest, Link>(), accepted = List<Text>()
     for event in events {
       match event {
         :invites(sender, guest, role) => {
           (client, since) = (clients.get(sender) else never, checkpoint())
-          name = "{guest.name}{joined.count(it => it.starts_with(guest.name))}"
+          name = "{guest.name}{accepted.count(it => it.starts_with(guest.name))}"
           if is_done(client, Server.people.invite("A guest", "{name}@example.com", role)) {
             links[guest] = Link { name, code: mailed_code(name, since), sender, role }
           }
         }
         :joins(guest) => if links.swap_remove(guest) is some(link) {
           expect joins_by(link.code) == link.is_good
-          if link.is_good { joined.push(link.name) }
+          if link.is_good { accepted.push(link.name) }
         }
         :disables_sender(sender) => {
           for is_disabled in [true, false] {
@@ -196,7 +191,7 @@ test "a link works until it's used, or its last sender is disabled or can no lon
       }
 
       waiting = links.values().filter(it => it.is_good).map(it => it.name)
-      expect names_in_people(admin)[3..] == (joined + waiting).sorted()
+      expect names_in_people(admin)[3..] == (accepted + waiting).sorted()
     }
 
     for _, link in links { expect joins_by(link.code) == link.is_good }
@@ -206,7 +201,8 @@ test "a link works until it's used, or its last sender is disabled or can no lon
 test "an invitation that races with its sender's removal doesn't outlast it" {
   set_time_limit(120s)
   play(() => {
-    (admin, (boss, boss_id)) = (signed_in("admin"), invited("boss", :admin))
+    (admin, boss) = (signed_in("admin"), joined("boss", :admin))
+    boss_id = id_of(admin, "boss")
     code = invite(boss, "p", :admin)
     removing =
       each(Server.people.set_disabled(boss_id, true), Server.people.set_role(boss_id, :developer))

@@ -4,7 +4,7 @@ import test_tabs { css, role }
 import server/scenarios { TestClient, kill, start }
 import ./main { play }
 import ./people
-import ./helpers/accounts { invited, signed_in }
+import ./helpers/accounts { joined, signed_in }
 import ./helpers/product { add_languages, assign, language, redirecting }
 import ./helpers/shop { Shop }
 
@@ -38,7 +38,7 @@ test "a chain that wouldn't end with the original is refused, with the reason" w
 
 test "of two developers who each make half of a loop, only one succeeds" with scenarios {
   play(() => {
-    (admin, (dev, _)) = (signed_in("admin"), invited("dev", :developer))
+    (admin, dev) = (signed_in("admin"), joined("dev", :developer))
     add_languages(admin)
     halves = [
       (copy admin, redirecting(admin, "fr", "de")),
@@ -102,7 +102,7 @@ test "a language isn't removed from the middle of a chain, or with unseen work" 
 test "a developer adds a language, and gives it a fallback and a translator"
     with scenarios, test_tabs {
   play(() => {
-    (admin, (ann, _)) = (signed_in("admin"), invited("ann"))
+    (admin, ann) = (signed_in("admin"), joined("ann"))
     add_languages(admin)
     tab = admin.open_tab("/languages")
     tab.click("Add a language")

@@ -3,7 +3,7 @@ import server/scenarios { TestClient, anonymous, checkpoint, wait }
 import ./account
 import ./main { play }
 import ./reset
-import ./helpers/accounts { id_of, invited, mailed_code, signed_in }
+import ./helpers/accounts { id_of, joined, mailed_code, signed_in }
 
 test "an admin invites someone as a developer, demotes them, and disables them"
     with scenarios, test_tabs {
@@ -33,7 +33,7 @@ test "an admin invites someone as a developer, demotes them, and disables them"
 
 test "developers can't give a role, or change their equals or an admin" with scenarios {
   play(() => {
-    ((ann, _), _) = (invited("ann", :developer), invited("bo", :developer))
+    (ann, _) = (joined("ann", :developer), joined("bo", :developer))
     inviting = Server.people.invite("cy", "cy@example.com", :developer)
     expect ann.send(inviting) fails e and e.kind is :forbidden
     for person in ann.send(Server.people.list()) {
@@ -44,7 +44,8 @@ test "developers can't give a role, or change their equals or an admin" with sce
 
 test "an admin can disable another, even the first, but not themselves" with scenarios {
   play(() => {
-    ((ann, ann_id), first) = (invited("ann", :admin), signed_in("admin"))
+    (ann, first) = (joined("ann", :admin), signed_in("admin"))
+    ann_id = id_of(ann, "ann")
     ann.send(Server.people.set_disabled(id_of(ann, "admin"), true))
     expect first.send(Server.people.list()) fails e and e.kind is :signed_out
     expect ann.send(Server.people.set_disabled(ann_id, true)) fails e and e.kind is :forbidden
@@ -53,7 +54,8 @@ test "an admin can disable another, even the first, but not themselves" with sce
 
 test "a developer can enable a translator whom an admin has disabled" with scenarios {
   play(() => {
-    ((_, ann_id), (dev, _)) = (invited("ann"), invited("dev", :developer))
+    (_, dev) = (joined("ann"), joined("dev", :developer))
+    ann_id = id_of(dev, "ann")
     signed_in("admin").send(Server.people.set_disabled(ann_id, true))
     expect anonymous().send(Server.account.sign_in("ann@example.com", "a-password")) fails _
     dev.send(Server.people.set_disabled(ann_id, false))
@@ -66,7 +68,7 @@ test "a visitor is asked to sign in, and a translator is told that People isn't 
   play(() => {
     visitor = open_tab("/people", browser: "visitor")
     expect visitor.is_visible("Whole Screen") and visitor.is_visible("Sign in")
-    expect invited("ann").0.open_tab("/people").texts(css("h1"))
+    expect joined("ann").open_tab("/people").texts(css("h1"))
       == ["You don't have permission to do that."]
   })
 }

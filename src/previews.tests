@@ -6,7 +6,7 @@ import ./main { play }
 import ./sample
 import ./screens
 import ./translations
-import ./helpers/accounts { invited, signed_in }
+import ./helpers/accounts { id_of, joined, signed_in }
 import ./helpers/product { add_message, assign, redirecting, rewrite, screen_id }
 import ./helpers/shop { Shop }
 
@@ -107,12 +107,12 @@ test "a preview runs in the direction of the language that it's shown in"
 test "Dari and Egyptian Arabic run right to left, unless a script says otherwise"
     with scenarios, test_tabs {
   play(() => {
-    (admin, (ann, ann_id)) = (signed_in("admin"), invited("ann"))
+    (admin, ann) = (signed_in("admin"), joined("ann"))
     original = `Hello {name}, welcome!`
     (id, tab) = (add_message(admin, "hello", original, ["Home"]), ann.open_tab("/"))
     for (tag, direction) in [("prs", "rtl"), ("arz", "rtl"), ("prs-Latn", "ltr")] {
       admin.send(Server.languages.add(tag, tag, "en"))
-      assign(admin, tag, [ann_id])
+      assign(admin, tag, [id_of(admin, "ann")])
       tab.visit("/screens?language={tag}")
       expect tab.attribute(css(".phone"), "dir") == "ltr"
 

@@ -3,7 +3,7 @@ import ../share/placeholders
 import ./languages
 import ./main { play }
 import ./previews
-import ./helpers/accounts { invited, signed_in }
+import ./helpers/accounts { joined, signed_in }
 
 test "the sample loads once, into an empty desk" with scenarios {
   play(() => {
@@ -18,7 +18,7 @@ test "the sample loads once, into an empty desk" with scenarios {
 test "the sample makes English the original, and gives its loader the other languages"
     with scenarios {
   play(() => {
-    (dev, _) = invited("dev", :developer)
+    dev = joined("dev", :developer)
     dev.send(Server.languages.replace_original("sv", "Swedish"))
     dev.send(Server.sample.load())
     tags = dev.send(Server.languages.list()).map(it => it.tag)

@@ -2,10 +2,9 @@ import csv
 import tasks
 import server/scenarios { TestClient, anonymous, kill, start, wait }
 import ./main { play }
-import ./messages { Details }
 import ./previews
 import ./screens
-import ./helpers/product { add_message, assign, rewrite }
+import ./helpers/product { add_message, assign, rewrite, rewriting }
 import ./helpers/sheet_shop { after_upload, before_upload, by_hand, filled_in, open_sheet_shop }
 import ./helpers/shop { Shop }
 import ./helpers/spreadsheets { download, saving_ready, upload }
@@ -185,15 +184,13 @@ test "a save that races a rewrite and a rival keeps all of its rows or none" {
   set_time_limit(120s)
   play(() => {
     shop = open_sheet_shop()
-    seen = shop.admin.send(Server.messages.get(shop.id("pay")))
-    change = calls.Edit.of(seen, Details { ..seen, original: "Pay later" })
-    rewriting = Server.messages.update(shop.id("pay"), change)
+    rewriting_pay = rewriting(shop.admin, shop.id("pay"), "Pay later")
     typing = shop.saving("fr", "hello", `Bonjour {name}`)
     saving = saving_ready(upload(shop.bo, filled_in(shop)))
     replies = simulate(only: [], () => tasks.map_index(3, i => match i {
       0 => shop.bo.post_call(saving)
       1 => shop.ann.post_call(typing)
-      else => shop.admin.post_call(rewriting)
+      else => shop.admin.post_call(rewriting_pay)
     }))
 
     is_kept = replies[0].status() == 200

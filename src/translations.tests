@@ -2,7 +2,7 @@ import tasks
 import server/scenarios { anonymous, kill, start }
 import ./main { play }
 import ./messages { Details }
-import ./helpers/product { assign, rewrite }
+import ./helpers/product { assign, rewrite, rewriting }
 import ./helpers/shop { Shop }
 
 test "a rewrite outdates a translation until its translator confirms it" with scenarios {
@@ -51,12 +51,10 @@ test "a save from before a rewrite is refused" with scenarios {
 test "a save that races a rewrite isn't current, whichever wins" with scenarios {
   play(() => {
     shop = Shop()
-    seen = shop.admin.send(Server.messages.get(shop.id("pay")))
-    change = Edit.of(seen, Details { ..seen, original: "Pay later" })
-    rewriting = Server.messages.update(shop.id("pay"), change)
+    rewriting_pay = rewriting(shop.admin, shop.id("pay"), "Pay later")
     saving = shop.saving("de", "pay", "Jetzt zahlen")
     replies = simulate(only: [], () => tasks.map_index(2, i => {
-      if i == 0 { shop.bo.post_call(saving) } else { shop.admin.post_call(rewriting) }
+      if i == 0 { shop.bo.post_call(saving) } else { shop.admin.post_call(rewriting_pay) }
     }))
 
     expected: Status = if replies[0].status() == 200 { :outdated } else { :missing }

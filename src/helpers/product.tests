@@ -10,9 +10,14 @@ pub fn add_message(developer: TestClient, name: Str, original: Str, on: List<Scr
   developer.send(Server.messages.add(Details { name, original, screens: on }))
 }
 
-pub fn rewrite(developer: TestClient, id: Str, original: Str) {
+// The call that would rewrite the message as it reads now, for a scene to send later.
+pub fn rewriting(developer: TestClient, id: Str, original: Str) -> ExportCall<Details> {
   seen = developer.send(Server.messages.get(id))
-  _ = developer.send(Server.messages.update(id, Edit.of(seen, Details { ..seen, original })))
+  Server.messages.update(id, Edit.of(seen, Details { ..seen, original }))
+}
+
+pub fn rewrite(developer: TestClient, id: Str, original: Str) {
+  _ = developer.send(rewriting(developer, id, original))
 }
 
 pub fn screen_id(client: TestClient, name: Str) -> Text {

@@ -12,7 +12,7 @@ import server/scenarios { TestClient }
 import ../messages
 import ../previews
 import ../translations
-import ./accounts { invited, signed_in }
+import ./accounts { id_of, joined, signed_in }
 import ./product { add_languages, add_message, assign, screen_id }
 
 // Ann translates both kinds of French, and Bo translates French and German.
@@ -20,7 +20,8 @@ pub data Shop { admin: TestClient, ann: TestClient, bo: TestClient }
 
 // It has its people and languages, but no messages.
 pub fn Shop.empty() -> Shop {
-  (admin, (ann, ann_id), (bo, bo_id)) = (signed_in("admin"), invited("ann"), invited("bo"))
+  (admin, ann, bo) = (signed_in("admin"), joined("ann"), joined("bo"))
+  (ann_id, bo_id) = (id_of(admin, "ann"), id_of(admin, "bo"))
   add_languages(admin)
   assign(admin, "fr", [ann_id, bo_id])
   assign(admin, "fr-CA", [ann_id])
