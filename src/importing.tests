@@ -45,20 +45,6 @@ test "an import with one mistake, or one rewrite, saves nothing" with scenarios 
   })
 }
 
-test "a download has each screen in one language" with scenarios, test_tabs {
-  play(() => {
-    tab = Shop().ann.open_tab("/screens?language=fr-CA")
-    tab.click("Download fr-CA.json")
-    file = tab.downloads()[0]
-    bundle = json.parse(file.body)
-    expect file.name == "fr-CA.json"
-    expect bundle.at("Basket").json()
-      == `{"language":"fr","messages":{"basket":"Votre panier","back":"Retour"}}`
-    expect bundle.at("Checkout").at("language").text() == "en"
-    expect bundle.at("Checkout").at("messages").at("back").text() == "Go back"
-  })
-}
-
 test "Escape frees Tab from indenting, and doesn't lose the import" with scenarios, test_tabs {
   play(() => {
     tab = Shop().admin.open_tab("/messages")

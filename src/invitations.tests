@@ -1,4 +1,4 @@
-// What becomes of invitations when their senders are disabled or demoted.
+// What becomes of invitations when they're withdrawn, or their senders are disabled or demoted.
 import calls { ExportCall }
 import tasks
 import server/scenarios { TestClient, anonymous, checkpoint, kill, start, wait }
@@ -107,6 +107,20 @@ test "raising an invitation's role doesn't count as sending it" {
     } else {
       expect joins_by(code) and signed_in("t").send(Server.account.is_admin())
     }
+  })
+}
+
+test "someone whose invitation is withdrawn no longer translates anything" {
+  play(() => {
+    admin = signed_in("admin")
+    add_languages(admin)
+    admin.send(Server.people.invite("Ann", "ann@example.com", :translator))
+    id = admin.send(Server.people.list()).filter(person => person.is_invited)[0].id
+    assign(admin, "fr", [id])
+    expect language(admin, "fr").translator_names == ["Ann"]
+    admin.send(Server.people.withdraw(id))
+    expect language(admin, "fr").translator_names.is_empty()
+    expect assign(admin, "fr", [id]) fails e and e.message.contains("no longer on the team")
   })
 }
 

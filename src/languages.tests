@@ -3,9 +3,8 @@ import tasks
 import test_tabs { css, role }
 import server/scenarios { TestClient, kill, start }
 import ./main { play }
-import ./people
 import ./helpers/accounts { joined, signed_in }
-import ./helpers/product { add_languages, assign, language, redirecting }
+import ./helpers/product { add_languages, language, redirecting }
 import ./helpers/shop { Shop }
 
 fn chain(client: TestClient, tag: Str) -> List<Text> {
@@ -69,20 +68,6 @@ test "the original can be replaced only while it's alone" with scenarios {
     expect chain(admin, "en") == ["en", "sv"]
     expect admin.send(Server.languages.replace_original("da", "Danish")) fails e
       and e.kind is :invalid
-  })
-}
-
-test "someone whose invitation is withdrawn no longer translates anything" with scenarios {
-  play(() => {
-    admin = signed_in("admin")
-    add_languages(admin)
-    admin.send(Server.people.invite("Ann", "ann@example.com", :translator))
-    id = admin.send(Server.people.list()).filter(person => person.is_invited)[0].id
-    assign(admin, "fr", [id])
-    expect language(admin, "fr").translator_names == ["Ann"]
-    admin.send(Server.people.withdraw(id))
-    expect language(admin, "fr").translator_names.is_empty()
-    expect assign(admin, "fr", [id]) fails e and e.message.contains("no longer on the team")
   })
 }
 

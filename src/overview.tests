@@ -5,7 +5,7 @@ import ./importing
 import ./languages
 import ./main { play }
 import ./screens
-import ./helpers/accounts { joined, signed_in }
+import ./helpers/accounts { signed_in }
 import ./helpers/product { rewrite }
 import ./helpers/shop { Shop }
 
@@ -86,14 +86,5 @@ test "Indonesian gets its column, though its tag is id" with scenarios, test_tab
     shop = Shop()
     shop.admin.send(Server.languages.add("id", "Indonesian", "fr"))
     expect shop.ann.open_tab("/").texts(css("tbody td"))[4] == "French 2 to go"
-  })
-}
-
-test "an empty desk offers the sample to a developer alone" with scenarios, test_tabs {
-  play(() => {
-    expect not joined("ann").open_tab("/").is_visible("Load the sample")
-    tab = signed_in("admin").open_tab("/")
-    tab.click("Load the sample")
-    expect tab.is_visible("Translate these first")
   })
 }

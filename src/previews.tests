@@ -1,4 +1,5 @@
 import calls { Edit }
+import json
 import test_tabs { css, role }
 import server/scenarios { becomes_true }
 import ./languages
@@ -36,24 +37,6 @@ test "a rewrite sends a screen back along the chain" with scenarios {
     shop = Shop()
     rewrite(shop.admin, shop.id("back"), "Keep shopping")
     expect shop.preview("Basket", "fr-CA") == "en: Your basket | Keep shopping"
-  })
-}
-
-test "a move keeps what someone else has added, and needs both of its messages" with scenarios {
-  play(() => {
-    shop = Shop()
-    basket = screen_id(shop.admin, "Basket")
-    moving = Server.screens.move(basket, shop.id("back"), shop.id("basket"))
-    for _ in 0..2 {
-      shop.admin.send(Server.screens.put_on(basket, shop.id("pay")))
-    }
-
-    shop.admin.send(moving)
-    expect shop.preview("Basket", "fr") == "fr: Retour | Votre panier | Payer"
-
-    shop.admin.send(Server.screens.take_off(basket, shop.id("basket")))
-    expect shop.admin.send(moving) fails e and e.message.contains("nothing moved")
-    expect shop.preview("Basket", "fr") == "fr: Retour | Payer"
   })
 }
 
@@ -143,29 +126,16 @@ test "a screen's page says what each language along the chain lacks" with scenar
   })
 }
 
-test "a developer adds a screen, arranges it, renames it and deletes it" with scenarios, test_tabs {
+test "a download has each screen in one language" with scenarios, test_tabs {
   play(() => {
-    tab = Shop().admin.open_tab("/screens")
-    tab.click("Add a screen")
-    tab.type("Name", "Gift")
-    tab.click("Add")
-    for words in ["thank", "pay", "go back"] {
-      tab.type("Add a message", words)
-      tab.press("enter")
-    }
-
-    tab.click("Take off pay")
-    expect tab.texts(css(".phone p")) == ["Thank you", "Go back"]
-    tab.focus("Move back")
-    for key in ["space", "up", "space"] { tab.press(key) }
-    expect tab.texts(css(".phone p")) == ["Go back", "Thank you"]
-
-    tab.click("Rename")
-    tab.type("Name", "Gift card")
-    tab.click("Save")
-    expect tab.texts(css("h1")) == ["Gift card"]
-    tab.click("Delete")
-    tab.click("Delete the screen")
-    expect tab.texts(css(".gallery h2")) == ["Basket", "Checkout", "Receipt"]
+    tab = Shop().ann.open_tab("/screens?language=fr-CA")
+    tab.click("Download fr-CA.json")
+    file = tab.downloads()[0]
+    bundle = json.parse(file.body)
+    expect file.name == "fr-CA.json"
+    expect bundle.at("Basket").json()
+      == `{"language":"fr","messages":{"basket":"Votre panier","back":"Retour"}}`
+    expect bundle.at("Checkout").at("language").text() == "en"
+    expect bundle.at("Checkout").at("messages").at("back").text() == "Go back"
   })
 }

@@ -1,9 +1,19 @@
+import test_tabs
 import server/scenarios
 import ../share/placeholders
 import ./languages
 import ./main { play }
 import ./previews
 import ./helpers/accounts { joined, signed_in }
+
+test "an empty desk offers the sample to a developer alone" with scenarios, test_tabs {
+  play(() => {
+    expect not joined("ann").open_tab("/").is_visible("Load the sample")
+    tab = signed_in("admin").open_tab("/")
+    tab.click("Load the sample")
+    expect tab.is_visible("Translate these first")
+  })
+}
 
 test "the sample loads once, into an empty desk" with scenarios {
   play(() => {
