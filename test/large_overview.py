@@ -2,23 +2,24 @@
 """Opens the overview, and the other pages, of large products that have just come in."""
 import json
 
-from large_product import call, serving, slowest
+from harness.server import Server
 
 
 def play_new_product(folder, screens, languages, length):
     """Each screen has 20 messages of its own. No page has room for every missing translation."""
-    with serving(folder):
+    with Server(folder).running() as server:
         for first in range(0, screens, 25):
             catalog = {
                 f"s{screen}": {f"m{screen}.{at}": "x" * length for at in range(20)}
                 for screen in range(first, first + 25)
             }
-            call("importing/add_all", catalog=json.dumps(catalog))
+            server.call("importing/add_all", catalog=json.dumps(catalog))
         for number in range(languages):
             tag = "q" + "".join(chr(ord("a") + digit) for digit in divmod(number, 26))
-            call("languages/add", tag=tag, name=f"Language {1000 - number:04}", fallback="en")
+            name = f"Language {1000 - number:04}"
+            server.call("languages/add", tag=tag, name=name, fallback="en")
 
-        overview = call("overview/get")
+        overview = server.call("overview/get")
         totals = [(it["missing"], it["outdated"], it["whole_screens"]) for it in overview["languages"]]
         assert totals == [(20 * screens, 0, 0)] * languages
         lacks = [[cell["lacks"] for cell in row["cells"]] for row in overview["screens"]]
@@ -28,16 +29,15 @@ def play_new_product(folder, screens, languages, length):
         top = [(it["name"], it["language"]["tag"], it["gap"]["holds_back"]) for it in overview["top"]]
         assert top == [(f"m0.{at}", tag, 1) for at in range(8)]
 
-        message_id = call("messages/list")[0]["id"]
-        call("languages/list")
-        call("backlog/queue", tag=tag)
-        call("previews/all", tag=tag)
-        call("briefs/get", tag=tag, message_id=message_id)
-        call("translations/of_message", message_id=message_id)
+        message_id = server.call("messages/list")[0]["id"]
+        server.call("languages/list")
+        server.call("backlog/queue", tag=tag)
+        server.call("previews/all", tag=tag)
+        server.call("briefs/get", tag=tag, message_id=message_id)
+        server.call("translations/of_message", message_id=message_id)
 
-    print(f"{folder}: overview/get took {slowest['overview/get']:.2f} s")
-    assert max(slowest.values()) < 10, slowest
-    slowest.clear()
+    server.print_slowest("overview/get")
+    assert max(server.slowest.values()) < 10, server.slowest
 
 
 play_new_product("many-messages", screens=1000, languages=40, length=10)
