@@ -30,6 +30,7 @@ test "a review lists the ready rows, and one press saves them" with test_tabs {
     expect tab.texts(css("#ready tbody td")).join("|")
       == `pay|2|Pay|Payer|Acheter|hello|3|Hi {name}|Salut {name}||sale|4|-20% today|Soldes|`
 
+    expect tab.attribute("Save 3 translations", "aria-busy") is none
     tab.set_network(:lost_reply(1))
     tab.click("Save 3 translations")
     expect becomes_true(10s, () => tab.is_visible("Saved 3 translations."))

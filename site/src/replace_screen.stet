@@ -1,34 +1,34 @@
 // Finding and replacing a term, and what that would change, for its translator to save or cancel.
-import router
 import extra/data_table
 import widgets/toasts
 import ../../src/languages
 import ../../src/replacing { Found, Terms }
 import ./layout { Field, Shell }
 import ./parts { Words, direction }
+import ./proposals { Proposal, ProposalView, back_to_workbench, translations }
 
-// This doesn't follow other people's changes, so that a press saves just what was read.
-// `refusals` is how many of its saves have been refused as stale.
-data Listing { terms: Terms, rows: List<Found>, refusals: Int = 0 }
+data Listing { terms: Terms, rows: List<Found> }
 
 view ReplaceScreen(tag: Text) at "/translate/{tag}/replace" in Shell {
   live mine = await Server.languages.mine()
   live language = @mine.first_where(it => it.tag == tag)
   var terms = Terms { find: "", replacement: "" }
-  var listing: Listing? = none
+  var proposal: Proposal<Listing>? = none
 
-  fn list(asked: Terms, refusals: Int = 0) {
-    rows = await Server.replacing.list(tag, asked)
-    if asked == @terms { @listing = Listing { terms: asked, rows, refusals } }
+  // `stale` is the proposal that was just refused, if any was.
+  fn list(asked: Terms, stale: Proposal<Listing>? = none) {
+    listing = Listing { terms: asked, rows: await Server.replacing.list(tag, asked) }
+    if asked != @terms { return }
+    @proposal = stale?.after_refusal(listing) else Proposal { contents: listing }
   }
 
-  action save(shown: Listing) {
+  action save(shown: Proposal<Listing>) {
     skip if running
 
-    ready = shown.rows.filter(it => it.outcome is :ready).map(it => it.listed)
-    await Server.replacing.save(tag, shown.terms, ready) catch refusal {
+    ready = shown.contents.rows.filter(it => it.outcome is :ready).map(it => it.listed)
+    await Server.replacing.save(tag, shown.contents.terms, ready) catch refusal {
       if refusal.code != "stale_list" { fail refusal }
-      await list(shown.terms, refusals: shown.refusals + 1)
+      await list(shown.contents.terms, stale: shown)
       return
     }
 
@@ -37,17 +37,17 @@ view ReplaceScreen(tag: Text) at "/translate/{tag}/replace" in Shell {
   }
 
   fn close() {
-    @listing = none
-    if router.segments().last() == "replace" { router.replace("/translate/{tag}") }
+    @proposal = none
+    back_to_workbench(tag, "replace")
   }
 
   <title>"Find and replace"</title>
   if @language is some(it) {
     <h1>"Find and replace in {it.name}"</h1>
     <form
-      on.input={@listing = none}
+      on.input={@proposal = none}
       on.submit={
-        @listing = none
+        @proposal = none
         await list(copy @terms)
       }
     >
@@ -72,8 +72,10 @@ view ReplaceScreen(tag: Text) at "/translate/{tag}/replace" in Shell {
         "Capitals, accents and spaces count, and part of a word matches too."
       </small>
       <footer>
-        <button class.primary={@listing is none} disabled={save.running}>"List the changes"</button>
-        if @listing is none { <button type="button" on.click={close()}>"Cancel"</button> }
+        <button class.primary={@proposal is none} disabled={save.running}>
+          "List the changes"
+        </button>
+        if @proposal is none { <button type="button" on.click={close()}>"Cancel"</button> }
       </footer>
     </form>
   } else {
@@ -82,12 +84,11 @@ view ReplaceScreen(tag: Text) at "/translate/{tag}/replace" in Shell {
       "You don't translate this language. A developer can add you on the Languages page."
     </p>
   }
-  if @listing is some(it) {
+  if @proposal is some(it) {
     <Changes
       tag={tag}
-      listing={it}
+      proposal={it}
       is_saving={save.running}
-      key={it.refusals}
       on.save={save(it)}
       on.cancel={close()}
     />
@@ -108,46 +109,35 @@ view TermField(label: Str, tag: Str, ...input) {
   />
 }
 
-view Changes(tag: Str, listing: Listing, is_saving: Bool, on.save, on.cancel) {
-  live ready = listing.rows.count(it => it.outcome is :ready)
-
-  // A double press would otherwise save a fresh list unread.
-  var is_too_soon = listing.refusals > 0
-
-  task allow_time_to_read {
-    await sleep(1s)
-    @is_too_soon = false
-  }
+view Changes(tag: Str, proposal: Proposal<Listing>, is_saving: Bool, on.save, on.cancel) {
+  live rows = proposal.contents.rows
+  live ready = @rows.count(it => it.outcome is :ready)
 
   <section class="stack">
-    <div class="stack" role="status" tabindex="-1" autofocus>
-      if listing.refusals > 0 {
-        <p class="alert warning">
-          "Nothing was saved, since a translation changed after it was listed. Here is a fresh list."
-        </p>
+    <ProposalView
+      proposal={proposal}
+      verb="Change"
+      ready={@ready}
+      is_saving={is_saving}
+      on.save={on.save()}
+      on.cancel={on.cancel()}
+    >
+      view summary() {
+        <div class="stack" role="status" tabindex="-1" autofocus>
+          if proposal.follows_refusal() {
+            <p class="alert warning">
+              "Nothing was saved, since a translation changed after it was listed. Here is a fresh list."
+            </p>
+          }
+          <p>{effect(@ready, @rows.size - @ready)}</p>
+        </div>
       }
-      <p>{summary(@ready, listing.rows.size - @ready)}</p>
-    </div>
-    <div class="row">
-      if @ready > 0 {
-        <button
-          class="primary"
-          disabled={@is_too_soon}
-          aria-busy={if is_saving { true }}
-          on.click={on.save()}
-        >
-          "Change {translations(@ready)}"
-        </button>
-      }
-      <button disabled={is_saving} on.click={on.cancel()}>"Cancel"</button>
-    </div>
-    if not listing.rows.is_empty() { <FoundRows tag={tag} rows={listing.rows}/> }
+      if not @rows.is_empty() { <FoundRows tag={tag} rows={@rows}/> }
+    </ProposalView>
   </section>
 }
 
-fn translations(count: Int) -> Text { count.with_noun("translation", "translations") }
-
-fn summary(ready: Int, skipped: Int) -> Text {
+fn effect(ready: Int, skipped: Int) -> Text {
   if ready + skipped == 0 { return "No translation has that text." }
   changing = if ready == 0 {
     "There's nothing to save"

@@ -11,6 +11,7 @@ import ../../src/briefs { Brief }
 import ../../src/translations { Saved }
 import ./parts { Byline, StatusBadge, Words, direction }
 import ./phone { Phone }
+import ./reading_time { reading_time }
 
 pub view TranslationEditor(brief: Brief, next: Href?) {
   // The page follows other people's changes, so the original can change while someone is typing.
@@ -73,15 +74,10 @@ view TranslationForm(brief: Brief, source: Text, next: Href?) {
 
   // An outdated translation opens ready to save, so a press that was meant for the message before
   // it would confirm it unread.
-  var has_just_opened = true
-  live is_too_soon = @has_just_opened
+  live hold = reading_time()
+  live is_too_soon = @hold.is_running
     and brief.entry.status is :outdated
     and brief.entry.saved?.text == @draft.text()
-
-  task allow_time_to_read {
-    await sleep(1s)
-    @has_just_opened = false
-  }
 
   <form
     edits={edit @draft}

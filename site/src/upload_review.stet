@@ -6,13 +6,13 @@ import widgets/toasts
 import ../../share/sheet_limits { max_file_bytes }
 import ../../src/sheet_uploads { Judged, Review }
 import ./layout { Shell }
+import ./proposals { Proposal, ProposalView, back_to_workbench, translations }
 import ./review_tables { ProblemRows, ReadyRows, VerdictCounts }
 
-// `refusals` is how many saves of this file have been refused as stale.
-data Pending { file: File, review: Review, refusals: Int = 0 }
+data Reviewed { file: File, review: Review }
 
 // This outlasts the screen, so that a translator can follow a row's link and come back.
-var pending: Pending? = none
+var pending: Proposal<Reviewed>? = none
 
 pub view UploadButton(tag: Text) {
   action upload(chosen: File) {
@@ -33,7 +33,7 @@ pub view UploadButton(tag: Text) {
       () => await Server.sheet_uploads.review(tag, file),
       group: tag,
     ) else return
-    @pending = Pending { file, review }
+    @pending = Proposal { contents: Reviewed { file, review } }
     router.push("/translate/{tag}/review")
   }
 
@@ -48,7 +48,7 @@ pub view UploadButton(tag: Text) {
 
 pub view UploadStatus(tag: Text) {
   <uploads.UploadList group={tag}/>
-  if @pending is some(it) and it.review.language.tag == tag {
+  if @pending is some(it) and it.contents.review.language.tag == tag {
     <p class="alert">
       <span>
         "Your upload hasn't been saved. "
@@ -60,8 +60,8 @@ pub view UploadStatus(tag: Text) {
 
 view ReviewScreen(tag: Text) at "/translate/{tag}/review" in Shell {
   <title>"Review your upload"</title>
-  if @pending is some(it) and it.review.language.tag == tag {
-    <ReviewDetails upload={it} key={it.refusals}/>
+  if @pending is some(it) and it.contents.review.language.tag == tag {
+    <ReviewDetails proposal={it}/>
   } else {
     <div class="empty">
       <h1>"There's no upload to review"</h1>
@@ -70,49 +70,39 @@ view ReviewScreen(tag: Text) at "/translate/{tag}/review" in Shell {
   }
 }
 
-view ReviewDetails(upload: Pending) {
-  live review = upload.review
+view ReviewDetails(proposal: Proposal<Reviewed>) {
+  live review = proposal.contents.review
   live ready = @review.rows.filter(it => it.verdict is :ready)
   live problems = @review.rows.filter(it => it.verdict is not :ready | :unchanged | :blank)
 
-  // A fresh review may have new ready rows, which a double press would otherwise save unread.
-  var is_too_soon = upload.refusals > 0
-
-  task allow_time_to_read {
-    await sleep(1s)
-    @is_too_soon = false
-  }
-
-  <header>
-    <hgroup>
-      <h1>"Review your {@review.language.name} upload"</h1>
-      <p>{summary(@ready.size, @review.completes)}</p>
-    </hgroup>
-  </header>
-  if upload.refusals > 0 {
-    <p class="alert warning" role="alert" tabindex="-1" autofocus>
-      "Nothing was saved, since a row had stopped being ready. Here is a fresh review."
-    </p>
-  }
-  <VerdictCounts review={@review}/>
-  <div class="row">
-    if not @ready.is_empty() {
-      <button
-        class="primary"
-        disabled={@is_too_soon}
-        aria-busy={save.running}
-        on.click={save(upload, @ready)}
-      >
-        "Save {@ready.size.with_noun("translation", "translations")}"
-      </button>
+  <ProposalView
+    proposal={proposal}
+    verb="Save"
+    ready={@ready.size}
+    is_saving={save.running}
+    on.save={save(proposal, @ready)}
+    on.cancel={close(@review.language.tag)}
+  >
+    view summary() {
+      <header>
+        <hgroup>
+          <h1>"Review your {@review.language.name} upload"</h1>
+          <p>{effect(@ready.size, @review.completes)}</p>
+        </hgroup>
+      </header>
+      if proposal.follows_refusal() {
+        <p class="alert warning" role="alert" tabindex="-1" autofocus>
+          "Nothing was saved, since a row had stopped being ready. Here is a fresh review."
+        </p>
+      }
+      <VerdictCounts review={@review}/>
     }
-    <button disabled={save.running} on.click={close(@review.language.tag)}>"Cancel"</button>
-  </div>
-  if not @problems.is_empty() { <ProblemRows review={@review} rows={@problems}/> }
-  if not @ready.is_empty() { <ReadyRows review={@review} rows={@ready}/> }
+    if not @problems.is_empty() { <ProblemRows review={@review} rows={@problems}/> }
+    if not @ready.is_empty() { <ReadyRows review={@review} rows={@ready}/> }
+  </ProposalView>
 }
 
-fn summary(ready: Int, completes: Int) -> Text {
+fn effect(ready: Int, completes: Int) -> Text {
   if ready == 0 { return "There's nothing to save." }
   screens = if completes == 0 {
     "no more screens"
@@ -123,22 +113,22 @@ fn summary(ready: Int, completes: Int) -> Text {
   "{ready.with_noun("row is", "rows are")} ready, and would make {screens} whole."
 }
 
-action save(upload: Pending, ready: List<Judged>) {
+action save(shown: Proposal<Reviewed>, ready: List<Judged>) {
   skip if running
 
-  tag = upload.review.language.tag
+  (file, tag) = (shown.contents.file, shown.contents.review.language.tag)
   await Server.sheet_uploads.save(tag, ready.map(it => it.row)) catch refusal {
     if refusal.code != "stale_review" { fail refusal }
-    review = await Server.sheet_uploads.review(tag, upload.file)
-    @pending = Pending { ..upload, review, refusals: upload.refusals + 1 }
+    review = await Server.sheet_uploads.review(tag, file)
+    @pending = shown.after_refusal(Reviewed { file, review })
     return
   }
 
-  toasts.show("Saved {ready.size.with_noun("translation", "translations")}.", kind: :success)
+  toasts.show("Saved {translations(ready.size)}.", kind: :success)
   close(tag)
 }
 
 fn close(tag: Str) {
   @pending = none
-  if router.segments().last() == "review" { router.replace("/translate/{tag}") }
+  back_to_workbench(tag, "review")
 }
