@@ -26,6 +26,8 @@ test "a review lists the ready rows, and one press saves them" with test_tabs {
     tab = shop.bo.open_tab("/translate/fr")
     choose(tab, "fr.csv", filled_in(shop))
     expect tab.is_visible("3 rows are ready, and would make 3 more screens whole.")
+    expect tab.texts(css(".stats dt")).join(" ")
+      == "Ready Unchanged Blank Unknown Rewritten Conflict Invalid"
     expect counts(tab) == "3 0 0 0 0 0 0" and shop.french() == before_upload
     expect tab.texts(css("#ready tbody td")).join("|")
       == `pay|2|Pay|Payer|Acheter|hello|3|Hi {name}|Salut {name}||sale|4|-20% today|Soldes|`

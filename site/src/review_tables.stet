@@ -4,23 +4,32 @@ import ../../src/sheet_uploads { Judged, Review }
 import ../../src/verdicts { Verdict }
 import ./parts { Words }
 
-const titles = ["Ready", "Unchanged", "Blank", "Unknown", "Rewritten", "Conflict", "Invalid"]
+// A verdict without its details, in the order that they're counted in.
+table Kind  | title: Str {
+  ready     | "Ready"
+  unchanged | "Unchanged"
+  blank     | "Blank"
+  unknown   | "Unknown"
+  rewritten | "Rewritten"
+  conflict  | "Conflict"
+  invalid   | "Invalid"
+}
 
-table title_of(verdict: Verdict) -> Str {
-  :ready        => "Ready"
-  :unchanged    => "Unchanged"
-  :blank        => "Blank"
-  :unknown      => "Unknown"
-  :rewritten(_) => "Rewritten"
-  :conflict(_)  => "Conflict"
-  :invalid(_)   => "Invalid"
+table kind_of(verdict: Verdict) -> Kind {
+  :ready        => :ready
+  :unchanged    => :unchanged
+  :blank        => :blank
+  :unknown      => :unknown
+  :rewritten(_) => :rewritten
+  :conflict(_)  => :conflict
+  :invalid(_)   => :invalid
 }
 
 pub view VerdictCounts(review: Review) {
   <dl class="stats">
-    for title in titles {
-      count = review.rows.count(it => title_of(it.verdict) == title)
-      <div><dt>{title}</dt><dd>{count.with_commas()}</dd></div>
+    for kind in Kind.all {
+      count = review.rows.count(it => kind_of(it.verdict) == kind)
+      <div><dt>{kind.title}</dt><dd>{count.with_commas()}</dd></div>
     }
   </dl>
 }
@@ -73,7 +82,7 @@ pub view ProblemRows(review: Review, rows: List<Judged>) {
             <code>{it.row.name}</code>
           }
           "row.number" => "{it.row.number}"
-          "verdict" => <span class="badge warning">{title_of(it.verdict)}</span>
+          "verdict" => <span class="badge warning">{kind_of(it.verdict).title}</span>
           else => <Problem
             judged={it}
             tag={review.language.tag}
