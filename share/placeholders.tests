@@ -1,4 +1,43 @@
-// Builds wording from parts, so that its placeholders are known without reading it.
+test "a translation may reorder and repeat placeholders, but not drop or invent one" {
+  expect mismatch(`{a} to {b}`, `{b}, {a}, {a}`) is none
+  expect mismatch(`Hi {name}`, `Salut {nom}`)
+    == `Keep {name} as it is, so that the product can fill it in.`
+  expect mismatch("Hi", `Salut {nom}`)
+    == `The original has no {nom}, so the product couldn't fill it in.`
+}
+
+test "only a name is a placeholder, and a plural's choices aren't" {
+  expect names(`{{ n }}`) == [`{{n}}`]
+  expect names(each(`{n, plural, one {ride} other {rides}}`, `} {n}`)) == [`{n}`]
+  expect names(each("", `{}`, `{two words}`, `:-{ oh`, `{n, plural, one {a ride}`)).is_empty()
+}
+
+test "a placeholder keeps its double braces" {
+  expect mismatch(`Hi {{name}}`, each(`Salut {name}`, `Salut {{name}`))
+    == `Keep {{name}} as it is, so that the product can fill it in.`
+  expect mismatch(`Hi {name}`, each(`{{name}}`, `{{name}`, `{na{m}e}`)) is not none
+}
+
+test "a placeholder is found inside a plural" {
+  original = `{n, plural, one {{name} has a ride} other {{name} has # rides}}`
+  expect mismatch(original, `{n, plural, one {{nom} a un trajet} other {{nom} a # trajets}}`)
+    == `Keep {name} as it is, so that the product can fill it in.`
+}
+
+test "a stray brace doesn't hide what follows it" {
+  expect mismatch(`Sorry :-{ {name}`, "Pardon") is not none
+}
+
+test "a placeholder's name may have an accent or a dash" {
+  expect mismatch("Hi", each(`Salut {prénom}`, `Salut {first-name}`)) is not none
+}
+
+test "the pieces have all of the wording" (parts: List<(Text, Bool)>) {
+  wording = parts.map(((text, opens)) => text + if opens { `{` } else { `}` }).join("")
+  expect pieces(wording).map(piece => piece.text).join("") == wording
+}
+
+// ## Wording that's built from parts, so that its placeholders are known without reading it
 
 table Name | text: Str {
   plain    | "name"
@@ -58,71 +97,4 @@ test "wording has just the placeholders that it was built from" (parts: List<(St
   for (stray, part) in parts { wording += stray.text + written([part], edit used) }
   expect names(wording).sorted() == Set.of(used).into_list().sorted()
   expect pieces(wording).map(piece => piece.text).join("") == wording
-}
-
-// ## Fixed parts
-
-table Format | text: Str {
-  string     | "%s"
-  whole      | "%d"
-  fraction   | "%f"
-  object     | "%@"
-  numbered   | "%1$s"
-  twelfth    | "%12$@"
-  named      | `{name}`
-  dated      | `{ day, date, short }`
-  doubled    | `{{name}}`
-  styled     | `{0:N2}`
-  filtered   | `{{ user.name | upcase }}`
-}
-
-table Prose | text: Str {
-  word      | "other"
-  accented  | " à 世界, "
-  percent   | "50 % de 1$"
-  braced    | ` {two words} `
-}
-
-type Chooser = plural | selectordinal | select
-
-type Stretch =
-  | prose(Prose)
-  | format(Format)
-  | hash
-  | choosing(Chooser, List<Stretch>, List<Stretch>)
-
-// Writes each stretch of the wording, and whether it's fixed.
-fn marked(stretches: [Stretch], is_in_plural: Bool) -> List<(Text, Bool)> {
-  var found = List<(Text, Bool)>()
-  for stretch in stretches {
-    match stretch {
-      :prose(prose) => found.push((prose.text, false))
-      :format(format) => found.push((format.text, true))
-      :hash => found.push(("#", is_in_plural))
-      :choosing(chooser, one, other) => {
-        is_counted = is_in_plural or chooser is not :select
-        found.push(("\{n, {chooser.name}, one \{", true))
-        found.append(marked(one, is_counted))
-        found.push((`} other {`, true))
-        found.append(marked(other, is_counted))
-        found.push((`}}`, true))
-      }
-    }
-  }
-
-  found
-}
-
-test "wording has just the fixed parts that it was built from" (stretches: List<Stretch>) {
-  all = marked(stretches, false)
-  expect fixed_parts(all.map(it => it.0).join("")) == all.filter(it => it.1).map(it => it.0)
-}
-
-test "a stray brace or a second percent sign hides no fixed part" {
-  expect fixed_parts(`:-{ %s {{name} {n, number`) == ["%s", `{name}`]
-  expect fixed_parts("100%%s %1$ %$s %1s %") == ["%%s"]
-}
-
-test "the fixed parts are found in the deepest wording that fits" {
-  expect fixed_parts(`{n,{`.repeat(333) + "#" + `}}`.repeat(333)).size == 667
 }

@@ -6,6 +6,7 @@ import server/backend { Tx, User }
 import ../share/placeholders
 import ./access
 import ./coverage
+import ./fixed_parts
 import ./state { Message, State, Translation, Wording }
 import ./translations
 
@@ -62,10 +63,10 @@ export mutation save(edit db: State, edit tx: Tx, tag: Text, terms: Terms, ready
   claim changes_only_listed(old db, db, tag, terms, ready)
   claim identical(db, State { ..old db, translations: db.translations })
 
-  // No placeholder is altered, in any translation.
+  // No fixed part is altered, in any translation.
   claim every key: (Text, Text) {
     if db.translations.row(key) is some(saved) and (old db).translations.row(key) is some(was) {
-      placeholders.fixed_parts(saved.text) == placeholders.fixed_parts(was.text)
+      fixed_parts.of(saved.text) == fixed_parts.of(was.text)
     }
   }
 
@@ -136,7 +137,7 @@ fn judge(would_read: Text?, saved: Translation, message: Message) -> Outcome {
     return :skipped("The original has been rewritten. Open it, and read the new wording first.")
   }
 
-  if placeholders.fixed_parts(text) != placeholders.fixed_parts(saved.text) {
+  if fixed_parts.of(text) != fixed_parts.of(saved.text) {
     return :skipped("This would alter a placeholder. Open it, and make the change by hand.")
   }
 
@@ -181,7 +182,7 @@ spec fn is_as_listed(db: State, tag: Str, listed: Listed) -> Bool {
     and saved.saved_at == listed.saved_at
 }
 
-// It has the text and is current, the workbench would accept the result, and no placeholder
+// It has the text and is current, the workbench would accept the result, and no fixed part
 // changes.
 spec fn is_replaceable(db: State, tag: Str, terms: Terms, listed: Listed) -> Bool {
   message = db.messages.row(listed.message_id) else return false
@@ -192,7 +193,7 @@ spec fn is_replaceable(db: State, tag: Str, terms: Terms, listed: Listed) -> Boo
     and Wording.of(text) is not none
     and not unicode.trim(text).is_empty()
     and placeholders.mismatch(message.original, text) is none
-    and placeholders.fixed_parts(text) == placeholders.fixed_parts(listed.text)
+    and fixed_parts.of(text) == fixed_parts.of(listed.text)
 }
 
 spec fn is_accurate(db: State, tag: Str, terms: Terms, found: Found) -> Bool {
