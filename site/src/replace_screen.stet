@@ -16,7 +16,7 @@ view ReplaceScreen(tag: Text) at "/translate/{tag}/replace" in Shell {
   var proposal: Proposal<Listing>? = none
 
   // `stale` is the proposal that was just refused, if any was.
-  fn list(asked: Terms, stale: Proposal<Listing>? = none) {
+  fn list(asked: Terms, stale: read Proposal<Listing>? = none) {
     listing = Listing { terms: asked, rows: await Server.replacing.list(tag, asked) }
     if asked != @terms { return }
     @proposal = stale?.after_refusal(listing) else Proposal { contents: listing }
