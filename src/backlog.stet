@@ -31,11 +31,13 @@ export query queue(_: User, db: State, tag: Text) -> Queue {
 pub fn wanted(db: State, language: Named) -> List<Wanted> {
   claim succeeds and is_ranking(db, language.tag, result)
 
-  ranked(db, language.tag).map(gap => {
-    message = access.message(db, gap.message_id)
-    status = coverage.status(db, language.tag, gap.message_id)
-    Wanted { gap, language, name: message.name, original: message.original, status }
-  })
+  ranked(db, language.tag).map(gap => describe(db, language, gap))
+}
+
+pub fn describe(db: State, language: Named, gap: Gap) -> Wanted {
+  message = access.message(db, gap.message_id)
+  status = coverage.status(db, language.tag, gap.message_id)
+  Wanted { gap, language, name: message.name, original: message.original, status }
 }
 
 pub fn done(db: State, tag: Str) -> List<Done> {
