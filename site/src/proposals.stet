@@ -47,7 +47,6 @@ view Buttons(verb: Str, ready: Int, needs_reading: Bool, is_saving: Bool, on.sav
 
   <div class="row">
     if ready > 0 {
-      // Stet dims a button that has aria-busy, even if that's false.
       <button
         class="primary"
         disabled={needs_reading and @hold.is_running}
